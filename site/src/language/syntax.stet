@@ -1,0 +1,43 @@
+// The shape of a Pebble program. Each statement has a line to itself.
+
+pub data SyntaxError { line: Int, message: Text }
+
+// An operator with a higher `binding` is applied sooner.
+pub table Operator | symbol: Str | binding: Int {
+  either           | "or"        | 1
+  both             | "and"       | 2
+  equal            | "=="        | 4
+  unequal          | "!="        | 4
+  less             | "<"         | 4
+  at_most          | "<="        | 4
+  greater          | ">"         | 4
+  at_least         | ">="        | 4
+  plus             | "+"         | 5
+  minus            | "-"         | 5
+  times            | "*"         | 6
+  divide           | "/"         | 6
+  remainder        | "%"         | 6
+}
+
+pub table Builtin | word: Str | parameter_count: Int {
+  length          | "len"     | 1
+  push            | "push"    | 2
+  pop             | "pop"     | 1
+  duplicate       | "copy"    | 1
+}
+
+pub fn Builtin.named(word: Str) -> Builtin? {
+  Builtin.all.first_where(builtin => builtin.word == word)
+}
+
+pub type Expression =
+  | number(Int)
+  | truth(Bool)
+  | variable(Text)
+  | list(items: List<Expression>)
+  | slot(list: Expression, index: Expression)
+  | call(name: Text, arguments: List<Expression>)
+  | group(Expression)
+  | negative(Expression)
+  | opposite(Expression)
+  | binary(operator: Operator, left: Expression, right: Expression)

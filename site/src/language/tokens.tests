@@ -1,0 +1,14 @@
+fn described(line: Str) -> Text {
+  tokenize(line)
+    .filter(token => token.kind != :space)
+    .map(token => "{token.kind.name}:{token.text}")
+    .join(" ")
+}
+
+expect described("if iffy<=10 # why") == "keyword:if name:iffy symbol:<= number:10 comment:# why"
+expect described(`print("a # b")`) == `name:print symbol:( words:"a # b" symbol:)`
+expect described(`"é`) == `unknown:" unknown:é`
+
+test "the tokens spell out the line" (line: Text) {
+  expect tokenize(line).map(token => token.text).join("") == line
+}
