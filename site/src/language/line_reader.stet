@@ -42,9 +42,13 @@ fn LineReader.expected(self, what: Str) -> SyntaxError {
   @error("Expected {what}, but found “{token.text}”.")
 }
 
+pub fn LineReader.is_at(self, text: Str) -> Bool {
+  @tokens.get(@at) is some(token) and token.text == text
+}
+
 // Moves past the next token if it's `text`.
 pub fn LineReader.eat(edit self, text: Str) -> Bool {
-  is_next = @tokens.get(@at) is some(token) and token.text == text
+  is_next = @is_at(text)
   if is_next { @at += 1 }
   is_next
 }

@@ -41,3 +41,37 @@ pub type Expression =
   | negative(Expression)
   | opposite(Expression)
   | binary(operator: Operator, left: Expression, right: Expression)
+
+pub type PrintItem = words(Text) | value(Expression)
+
+// An `else if` is a `branch` that stands alone in another's `otherwise`.
+pub type Command =
+  | assign(name: Text, value: Expression)
+  | store(list: Expression, index: Expression, value: Expression)
+  | perform(name: Text, arguments: List<Expression>)
+  | print(items: List<PrintItem>)
+  | branch(condition: Expression, body: List<Statement>, otherwise: List<Statement>)
+  | repeat(condition: Expression, body: List<Statement>)
+  | count(name: Text, first: Expression, last: Expression, body: List<Statement>)
+  | visit(name: Text, list: Expression, body: List<Statement>)
+  | leave_function(value: Expression?)
+  | leave_loop
+  | next_round
+
+pub data Statement { line: Int, command: Command }
+
+// `first_line` has its `def`, and `last_line` its `end`.
+pub data Function {
+  name: Text,
+  parameters: List<Text>,
+  body: List<Statement>,
+  first_line: Int,
+  last_line: Int,
+}
+
+// `runnable_lines` are those at which a run could pause.
+pub data Program {
+  main: List<Statement> = [],
+  functions: Map<Text, Function> = Map(),
+  runnable_lines: Set<Int> = Set(),
+}
