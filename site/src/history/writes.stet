@@ -20,9 +20,31 @@ pub type Term = text(Text) | reading(Reading)
 // the readings that only chose a list or a slot, as `scores` and `i` do in `scores[i]`.
 pub data Working { terms: List<Term> = [], pickers: List<Reading> = [] }
 
-pub data Write { cell: Cell, value: Value, step: Int, label: Text, working: Working }
+// An incidental write is a detail of another, as each slot of a new list is.
+pub data Write {
+  cell: Cell,
+  value: Value,
+  step: Int,
+  label: Text,
+  working: Working,
+  is_incidental: Bool = false,
+}
+
+// Why a program couldn't go on. `clues` are the values that were involved.
+pub data Problem { message: Text, clues: List<Reading> = [] }
 
 // The readings that the value was made from.
 pub fn Working.inputs(self) -> List<Reading> {
   @terms.filter_map(term => if term is :reading(reading) { some(reading) } else { none })
+}
+
+pub fn Working.readings(self) -> List<Reading> { @inputs() + @pickers }
+
+pub fn Working.text(self) -> Text {
+  @terms
+    .map(term => match term {
+      :text(text) => text
+      :reading(reading) => reading.label
+    })
+    .join("")
 }
