@@ -8,7 +8,7 @@ pub data Memory { ledger: read Ledger, moment: Int }
 
 pub fn Memory.origin(self, cell: Cell) -> Int? { @ledger.origin(cell, @moment) }
 
-fn Memory.fetch(self, cell: Cell, label: Str, take pickers: List<Reading>) -> Traced? {
+pub fn Memory.fetch(self, cell: Cell, label: Str, take pickers: List<Reading>) -> Traced? {
   write = try @origin(cell)
   working = Working { terms: [:reading(Reading { write, label })], pickers }
   Traced { value: @ledger.writes[write].value, working }

@@ -38,7 +38,8 @@ pub fn Traced.list(self) -> Int {
   list
 }
 
-fn wrap(before: Str, inner: Traced, after: Str, value: Value) -> Traced {
+// A value that was made from `inner` alone, and is written with some text around it.
+pub fn wrap(before: Str, inner: Traced, after: Str, value: Value) -> Traced {
   var working = inner.working
   working.terms.insert(0, :text(before))
   if not after.is_empty() { working.terms.push(:text(after)) }

@@ -1,0 +1,88 @@
+// Works out an expression, which may call the program's functions.
+import ../history/writes { Problem }
+import ../language/syntax { Builtin, Expression, Function }
+import ./lists
+import ./machine { Machine }
+import ./operators { Traced, literal }
+import ./statements
+
+const max_call_depth = 200
+
+// `name` is what to call the value if it's a new list.
+pub fn evaluate(edit machine: Machine, expression: Expression, name: Str = "list") -> Traced
+    fails Problem | TooDeep {
+  max_depth 1000
+
+  machine.spend(1)
+  match expression {
+    :number(number) => literal(:number(number))
+    :truth(is_true) => literal(:truth(is_true))
+    :variable(variable) => machine.memory().variable(machine.call, variable)
+    :group(inner) => operators.group(evaluate(edit machine, inner))
+    :negative(inner) => operators.negative(evaluate(edit machine, inner))
+    :opposite(inner) => operators.opposite(evaluate(edit machine, inner))
+    :binary(operator, left, right) => {
+      first = evaluate(edit machine, left)
+      operators.short_circuit(operator, first)
+        else operators.combine(operator, first, evaluate(edit machine, right))
+    }
+    :list(items) => {
+      var values = List<Traced>()
+      for index, item in items {
+        values.push(evaluate(edit machine, item, name: "{name}[{index}]"))
+      }
+
+      lists.make_list(edit machine, values, name)
+    }
+    :slot(list, index) => {
+      (holder, position) = (evaluate(edit machine, list), evaluate(edit machine, index))
+      machine.memory().slot(holder, position)
+    }
+    :call(function, arguments) => call(edit machine, function, arguments, name: name)
+      else fail Problem { message: "{function} didn't return a value, so there's none to use." }
+  }
+}
+
+// Returns none if the function returns nothing.
+pub fn call(
+  edit machine: Machine,
+  function_name: Str,
+  arguments: [Expression],
+  name: Str = "list",
+) -> Traced? fails Problem | TooDeep {
+  var values = List<Traced>()
+  for argument in arguments { values.push(evaluate(edit machine, argument)) }
+  if Builtin.named(function_name) is some(builtin) {
+    return lists.call_builtin(edit machine, builtin, values, name)
+  }
+
+  program = machine.program
+  function = program.functions.get(function_name) else panic("the parser checks each call")
+  call_function(edit machine, function, values)
+}
+
+fn call_function(edit machine: Machine, function: Function, arguments: [Traced]) -> Traced?
+    fails Problem | TooDeep {
+  (caller, line) = (machine.call, machine.line)
+  if machine.recorder.calls[caller].depth >= max_call_depth {
+    fail Problem { message: "The calls are {max_call_depth} deep. Does a recursion never end?" }
+  }
+
+  title = "{function.name}({arguments.map(argument_text).join(", ")})"
+  callee = machine.recorder.add_call(function.name, title)
+  machine.call = callee
+
+  // These writes belong to the caller's step, so a parameter's origin is the line that passed it.
+  for index, parameter in function.parameters { machine.assign(parameter, arguments[index]) }
+  if statements.run_block(edit machine, function.body) != :returned {
+    machine.begin_step(function.last_line)
+  }
+
+  machine.call = caller
+  machine.begin_step(line, is_resuming: true)
+  machine.memory().fetch(:returned(callee), title, [])
+}
+
+fn argument_text(argument: Traced) -> Text {
+  if argument.value is :list(_) { argument.working.text() } else { argument.value.text() }
+}
