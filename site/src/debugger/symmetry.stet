@@ -20,6 +20,7 @@ spec fn stops_backward(steps: [Step], hits: Hits, from: Int) -> [Int] {
   if next == 0 { [] } else { [next] + stops_backward(steps, hits, next) }
 }
 
+// `breakpoints.survey` claims what this requires of the hits.
 pub proof fn backward_mirrors_forward(steps: [Step], hits: Hits) {
   require steps.size > 0
   require every hit in hits.positions { 0 < hit < steps.size - 1 }

@@ -1,0 +1,78 @@
+// Finds every hit of a run once, so that both directions of travel share the same ones.
+import json { Json }
+import ../history/ledger { Ledger }
+import ../history/recording { Recording }
+import ../history/steps { Step }
+import ../running/memory { Memory }
+import ./conditions { Condition, evaluate }
+import ./travel { Hits }
+
+// With a blank condition, it stops every time that its line begins.
+pub data Breakpoint { key line: Int, condition: Text = "" }
+pub Breakpoint is Json
+
+type Verdict = no_breakpoint | hit | miss | unknown(message: Text)
+
+// How one breakpoint fared. `unknowns` counts the visits at which its condition couldn't be
+// checked, and `complaint` has the first one's reason.
+pub data Tally { visits: Int = 0, hits: Int = 0, unknowns: Int = 0, complaint: Text? = none }
+
+// `tallies` is keyed by line.
+pub data Survey { hits: Hits, tallies: Map<Int, Tally> }
+
+pub fn survey(recording: Recording, breakpoints: [Breakpoint]) -> Survey {
+  // A run can stop at any hit from either side, since none is at an end.
+  claim every hit in result.hits.positions { 0 < hit < recording.steps.size - 1 }
+
+  // A line that's resumed after a call isn't hit a second time.
+  claim every hit in result.hits.positions { recording.steps[hit].kind == :line }
+
+  by_line = Map.of(breakpoints, breakpoint => (breakpoint.line, Condition(breakpoint.condition)))
+  verdicts = recording.steps.map(step => judge(step, recording.ledger, by_line))
+  Survey {
+    hits: Hits(verdicts.map(verdict => verdict == :hit)),
+    tallies: tally_up(recording.steps, verdicts, by_line),
+  }
+}
+
+fn judge(step: Step, ledger: Ledger, by_line: Map<Int, Condition>) -> Verdict {
+  claim if result == :hit { step.kind == :line and by_line.has(step.line) }
+
+  if step.kind != :line { return :no_breakpoint }
+  match by_line.get(step.line) else return :no_breakpoint {
+    :always => :hit
+    :invalid(_) => :miss
+    :test(expression) => {
+      memory = Memory { ledger, moment: step.moment }
+      is_true = evaluate(expression, memory, step.call).is_true() catch problem {
+        return :unknown(problem.message)
+      }
+
+      if is_true { :hit } else { :miss }
+    }
+  }
+}
+
+fn tally_up(steps: [Step], verdicts: [Verdict], by_line: Map<Int, Condition>) -> Map<Int, Tally> {
+  var tallies = Map<Int, Tally>()
+  for line, condition in by_line {
+    tallies[line] = if condition is :invalid(message) {
+      Tally { complaint: message }
+    } else {
+      Tally {}
+    }
+  }
+
+  for position, verdict in verdicts {
+    if verdict == :no_breakpoint { continue }
+    edit tally = tallies.get_or_insert(steps[position].line, Tally {})
+    tally.visits += 1
+    if verdict == :hit { tally.hits += 1 }
+    if verdict is :unknown(message) {
+      tally.unknowns += 1
+      if tally.complaint is none { tally.complaint = message }
+    }
+  }
+
+  tallies
+}
