@@ -11,7 +11,7 @@ const max_call_depth = 200
 // `name` is what to call the value if it's a new list.
 pub fn evaluate(edit machine: Machine, expression: Expression, name: Str = "list") -> Traced
     fails Problem | TooDeep {
-  max_depth 1000
+  max_depth 550
 
   machine.spend(1)
   match expression {

@@ -28,7 +28,7 @@ fn run_main(edit machine: Machine, main: [Statement]) -> Problem? {
 }
 
 pub fn run_block(edit machine: Machine, block: [Statement]) -> Flow fails Problem | TooDeep {
-  max_depth 1000
+  max_depth 550
 
   for statement in block {
     flow = run_statement(edit machine, statement)
