@@ -1,0 +1,103 @@
+// What there is to see at one position of a recording. Each value is given as the id of the write
+// that made it, so the page can't show a value without having its origin.
+import ../history/recording { Recording }
+import ../history/writes { Cell }
+import ../running/memory { Memory }
+
+const max_names = 5
+
+// A variable or a slot. `origin` is none if it's about to get its first value, and `upcoming` is
+// the write that the current step makes to it.
+pub data Holder { key name: Text, origin: Int?, upcoming: Int? }
+
+// A call that has begun and hasn't returned, and the line that it's on.
+pub data Frame { key call: Int, title: Text, line: Int, variables: List<Holder> }
+
+// `names` are the first few ways in which the stack refers to the list.
+pub data KnownList { key list: Int, names: List<Text> }
+
+pub fn memory_at(recording: Recording, position: Int) -> Memory {
+  Memory { ledger: recording.ledger, moment: recording.steps[position].moment }
+}
+
+fn memory_after(recording: Recording, position: Int) -> Memory {
+  memory_at(recording, min(position + 1, recording.last_position()))
+}
+
+fn holder(recording: Recording, position: Int, cell: Cell, name: Str) -> Holder {
+  origin = memory_at(recording, position).origin(cell)
+  next = memory_after(recording, position).origin(cell)
+  Holder { name, origin, upcoming: if next == origin { none } else { next } }
+}
+
+// The running call comes first, and the main program last.
+pub fn stack(recording: Recording, position: Int) -> List<Frame> {
+  var frames = List<Frame>(), paused_at: Int? = position
+  while paused_at is some(at) {
+    step = recording.steps[at]
+    call = recording.calls[step.call]
+    frames.push(Frame {
+      call: step.call,
+      title: call.title,
+      line: step.line,
+      variables: variables(recording, position, step.call),
+    })
+
+    paused_at = call.calling_step
+  }
+
+  frames
+}
+
+fn variables(recording: Recording, position: Int, call: Int) -> List<Holder> {
+  require 0 <= position < recording.steps.size
+  claim every variable in result {
+    variable.origin
+      == recording.ledger.origin(:variable(call, variable.name), recording.steps[position].moment)
+  }
+
+  recording.calls[call].names
+    .map(name => holder(recording, position, :variable(call, name), name))
+    .filter(variable => variable.origin is not none or variable.upcoming is not none)
+}
+
+// The lists that the frames can reach, directly or through other lists, oldest first.
+pub fn lists_in_reach(recording: Recording, position: Int, frames: [Frame]) -> List<KnownList> {
+  memory = memory_at(recording, position)
+  var waiting = Deque<(Text, Int?)>(), names = Map<Int, List<Text>>()
+  for frame in reverse frames {
+    for variable in frame.variables { waiting.push_back((variable.name, variable.origin)) }
+  }
+
+  while waiting.pop_front() is some((name, origin)) {
+    :list(list) = recording.ledger.writes[origin else continue].value else continue
+    if not names.has(list) {
+      // A list that's deep inside others goes by its number, so that names stay short.
+      prefix = if name.has('[') { "list {list + 1}" } else { name }
+      for index in 0..memory.size(list) {
+        waiting.push_back(("{prefix}[{index}]", memory.origin(:slot(list, index))))
+      }
+    }
+
+    edit known = names.get_or_insert(list, [])
+    if known.size < max_names and not known.has(name) { known.push(name) }
+  }
+
+  names.map((list, known) => KnownList { list, names: known }).sorted_by(known => known.list)
+}
+
+// The first `limit` slots of a list, including one that the current step adds.
+pub fn slots(recording: Recording, position: Int, list: Int, limit: Int) -> List<Holder> {
+  require 0 <= position < recording.steps.size
+  claim every index in 0..result.size {
+    result[index].origin
+      == recording.ledger.origin(:slot(list, index), recording.steps[position].moment)
+  }
+
+  size =
+    max(memory_at(recording, position).size(list), memory_after(recording, position).size(list))
+  List.filled_by(
+    min(size, limit),
+    index => holder(recording, position, :slot(list, index), "{index}"),
+  )
+}
