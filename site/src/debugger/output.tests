@@ -1,0 +1,19 @@
+import ../running/statements { recorded }
+
+test "a list is shown as it was when it was printed" {
+  recording = recorded(`a = [1, [true]]; print("a:", a); a[0] = 2; push(a, a); print(a, [])`)
+  expect printed_text(recording) == ["a: [1, [true]]", "[2, [true], […]] []"]
+}
+
+test "each printed value leads to the line that produced it" {
+  recording = recorded("a = [1, 1]; a[1] = 1; x = 1; print(a, x, x + 1)")
+  writes = pieces(recording, recording.output[0])
+    .filter_map(piece => if piece is :value(write) { some(write) } else { none })
+  expect writes.map(write => recording.steps[recording.ledger.writes[write].step].line)
+    == [1, 2, 3, 4]
+}
+
+test "a list that would take for ever to spell out is cut short" {
+  text = printed_text(recorded("a = [1]; for i in 1 to 500; a = [a, a]; end; print(a)"))[0]
+  expect text.size < 5000 and text.ends_with("…]")
+}
