@@ -14,6 +14,9 @@
   --fed: light-dark(#037068, #55e0cd);
   --fed-soft: light-dark(#d2f6ef, #113c38);
   --breakpoint: light-dark(#dc2f35, #ff6b6b);
+  --code-keyword: light-dark(#6a3fd6, #bba6ff);
+  --code-number: light-dark(#0b62c4, #82bdff);
+  --code-string: light-dark(#3d7a12, #a9dc76);
 }
 
 body { margin: 0 }

@@ -2,7 +2,7 @@ import icons { Icon }
 import widgets/shortcuts
 import widgets/tooltips
 import ./state/session
-import ./views/listing { Listing }
+import ./views/layout { Debugger }
 import ./views/transport { Transport }
 
 view Page() {
@@ -20,7 +20,7 @@ view Page() {
       <h1><Icon name={icons.history}/>"Hindsight"</h1>
       <p class="note wide-only">"A debugger that rewinds"</p>
     </header>
-    <main><Listing/></main>
+    <main><Debugger/></main>
     <footer><Transport/></footer>
     <tooltips.Tooltips/>
   </div>

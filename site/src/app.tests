@@ -36,3 +36,30 @@ test "the keys do what the buttons do" {
   for key in ["shift+r", "right", "o", "u", "o", "left"] { tab.press(key) }
   expect tab.texts(css("#position")) == ["Step 5 of 17"]
 }
+
+// The texts of the matching elements, without their spaces, joined by spaces.
+pub fn shown(tab: BrowserTab, selector: Str) -> Text {
+  tab.texts(css(selector)).map(text => text.replace(" ", "").replace("\n", "")).join(" ")
+}
+
+test "the stack, the lists and the output follow the position" {
+  tab = open_tab("/")
+  expect shown(tab, ".printed") == "Topay:255"
+  expect shown(tab, ".known-list .holder b") == "15 40 200"
+
+  for _ in 0..4 { tab.click("Back into") }
+  expect tab.texts(css(".frame h3")) == ["total(basket)", "main program"]
+  expect tab.texts(css(".frame small")) == ["at line 9", "waiting at line 16"]
+  expect shown(tab, ".frame .holder") == "priceslist1 sum55→255 i2 basketlist1"
+  expect tab.texts(css(".known-list h3")) == ["basket, prices"]
+  expect shown(tab, ".length") == "len3"
+  expect shown(tab, ".printed") == "" and tab.is_visible("1 line still to come")
+}
+
+test "a click on a variable, a slot or a length goes to its latest write" {
+  tab = open_tab("/")
+  expect lines_after(tab, ["2: 200", "2: 200", "Run", "1: 40", "Run", "len: 3"]) == "15 14  14  14"
+  expect lines_after(tab, [
+    "Run", "Printed: 255", "sum: 255", "sum: 55", "sum: 15", "sum: 0", "prices: list 1",
+  ]) == " 11 9 9 9 7 16"
+}

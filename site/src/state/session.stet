@@ -1,11 +1,16 @@
 // Where in the recording the person is.
 import ../debugger/breakpoints
+import ../debugger/inspection
 import ../debugger/travel { Direction, Stride, destination }
 import ./workspace
 
 pub var position = workspace.recording.last_position()
 
+// The write that they clicked to get here.
+pub var followed: Int? = none
+
 pub live step = workspace.recording.steps[@position]
+pub live frames = inspection.stack(workspace.recording, @position)
 pub live survey = breakpoints.survey(workspace.recording, [])
 
 pub fn can_travel(direction: Direction, stride: Stride) -> Bool {
@@ -18,4 +23,9 @@ pub fn go(direction: Direction, stride: Stride) {
   go_to(destination(workspace.recording.steps, @survey.hits, @position, direction, stride))
 }
 
-pub fn go_to(target: Int) { @position = target }
+pub fn go_to(target: Int) { (@position, @followed) = (target, none) }
+
+// Travels to just before a write is made, when the values that feed it are still there to see.
+pub fn follow(write: Int) {
+  (@position, @followed) = (workspace.recording.ledger.writes[write].step, write)
+}

@@ -1,0 +1,50 @@
+// Every value on the page is drawn by one of these.
+import ../debugger/inspection { Holder }
+import ../language/values { Value }
+import ../state/session
+import ../state/workspace
+
+// Where a chip's label goes.
+pub type Placing = beside | above | hidden
+
+// A value that can be clicked to travel to the write that made it.
+pub view Chip(write: Int, label: Str, placing: Placing) {
+  made = workspace.recording.ledger.writes.get(write) else return
+
+  <button
+    class="chip plain label-{placing.name}"
+    class.followed={session.followed == write}
+    aria-label="{label}: {made.value.text()}"
+    data-tip="Go to where this was made, on line {workspace.recording.steps[made.step].line}"
+    on.click={session.follow(write)}
+  >
+    if placing != :hidden { <span class="name">{label}</span> }
+    <ValueText value={made.value}/>
+  </button>
+}
+
+// A variable or a slot, and what the current step is about to put in it.
+pub view HolderView(holder: Holder, placing: Placing) {
+  <li class="holder label-{placing.name}">
+    match holder.origin {
+      some(write) => <Chip write={write} label={holder.name} placing={placing}/>
+      none => <span class="chip unset label-{placing.name}">
+        <span class="name">{holder.name}</span>
+      </span>
+    }
+    if holder.upcoming is some(write)
+        and workspace.recording.ledger.writes.get(write) is some(next) {
+      <span class="upcoming" class.followed={session.followed == write}>
+        "→ " <ValueText value={next.value}/>
+      </span>
+    }
+  </li>
+}
+
+// A list has the same color wherever it appears.
+pub view ValueText(value: Value) {
+  match value {
+    :list(list) => <b class="badge hue-{list % 6 + 1}">{value.text()}</b>
+    else => <b>{value.text()}</b>
+  }
+}
