@@ -59,7 +59,12 @@ test "the stack, the lists and the output follow the position" {
 test "a click on a variable, a slot or a length goes to its latest write" {
   tab = open_tab("/")
   expect lines_after(tab, ["2: 200", "2: 200", "Run", "1: 40", "Run", "len: 3"]) == "15 14  14  14"
-  expect lines_after(tab, [
-    "Run", "Printed: 255", "sum: 255", "sum: 55", "sum: 15", "sum: 0", "prices: list 1",
-  ]) == " 11 9 9 9 7 16"
+  expect lines_after(tab, ["Run", "Printed: 255"]) == " 11"
+  for (label, line) in [
+    ("sum: 255", "9"), ("sum: 55", "9"), ("sum: 15", "9"), ("sum: 0", "7"),
+    ("prices: list 1", "16"),
+  ] {
+    tab.click(css(".frame [aria-label='{label}']"))
+    expect current_line(tab) == line
+  }
 }

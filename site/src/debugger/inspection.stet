@@ -20,7 +20,7 @@ pub fn memory_at(recording: Recording, position: Int) -> Memory {
   Memory { ledger: recording.ledger, moment: recording.steps[position].moment }
 }
 
-fn memory_after(recording: Recording, position: Int) -> Memory {
+pub fn memory_after(recording: Recording, position: Int) -> Memory {
   memory_at(recording, min(position + 1, recording.last_position()))
 }
 

@@ -27,6 +27,8 @@ pub type Recording {
 
 pub fn Recording.last_position(self) -> Int { @steps.size - 1 }
 
+pub fn Recording.line_of(self, write: Int) -> Int { @steps[@ledger.writes[write].step].line }
+
 // A recording that's still being made.
 pub type Recorder {
   pub readonly ledger: Ledger,

@@ -1,5 +1,6 @@
 // Where in the recording the person is.
 import ../debugger/breakpoints
+import ../debugger/explanation { explain }
 import ../debugger/inspection
 import ../debugger/travel { Direction, Stride, destination }
 import ./workspace
@@ -11,6 +12,7 @@ pub var followed: Int? = none
 
 pub live step = workspace.recording.steps[@position]
 pub live frames = inspection.stack(workspace.recording, @position)
+pub live explanation = explain(workspace.recording, @position, @followed)
 pub live survey = breakpoints.survey(workspace.recording, [])
 
 pub fn can_travel(direction: Direction, stride: Stride) -> Bool {

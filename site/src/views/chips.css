@@ -21,6 +21,8 @@ button.chip:hover { border-color: var(--followed); box-shadow: 0 0 0 3px var(--f
 .chip.label-hidden { min-height: 24px; padding: 0 5px }
 .chip.label-above { min-width: 36px }
 .chip.unset { border-style: dashed; background: none }
+.chip.picker { border: 1px dashed var(--fed); color: var(--fed) }
+.chip.input-value { border: 1px solid var(--fed); background: var(--fed-soft); color: var(--fed) }
 .chip.followed { border-color: var(--followed); background: var(--followed-soft); color: var(--followed) }
 
 .label-above { flex-direction: column }

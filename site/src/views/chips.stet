@@ -14,8 +14,10 @@ pub view Chip(write: Int, label: Str, placing: Placing) {
   <button
     class="chip plain label-{placing.name}"
     class.followed={session.followed == write}
+    class.input-value={session.explanation.inputs.any(reading => reading.write == write)}
+    class.picker={session.explanation.pickers.any(reading => reading.write == write)}
     aria-label="{label}: {made.value.text()}"
-    data-tip="Go to where this was made, on line {workspace.recording.steps[made.step].line}"
+    data-tip="Go to where this was made, on line {workspace.recording.line_of(write)}"
     on.click={session.follow(write)}
   >
     if placing != :hidden { <span class="name">{label}</span> }

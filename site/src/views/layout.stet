@@ -4,6 +4,7 @@ import ./console { OutputPanel }
 import ./heap { ListsPanel }
 import ./listing { Listing }
 import ./stack { StackPanel }
+import ./step { StepPanel }
 
 const least_width_for_panes = 960
 
@@ -24,13 +25,18 @@ const columns = [
 
 pub view Debugger() {
   if @window_width < least_width_for_panes {
-    <div class="one-column"><OutputPanel/><ProgramPanel/><StackPanel/><ListsPanel/></div>
+    <div class="one-column">
+      <OutputPanel/><StepPanel/><ProgramPanel/><StackPanel/><ListsPanel/>
+    </div>
   } else {
     <Panes panes={columns}>
       view pane(column) {
         match column {
           0 => <ProgramPanel/>
-          1 => <OutputPanel/>
+          1 => <Stacked top_label="This step" bottom_label="Output" bottom_size={150}>
+            view top() { <StepPanel/> }
+            view bottom() { <OutputPanel/> }
+          </Stacked>
           else => <Stacked top_label="Call stack" bottom_label="Lists" bottom_size={190}>
             view top() { <StackPanel/> }
             view bottom() { <ListsPanel/> }

@@ -1,0 +1,23 @@
+#step { outline: none }
+
+.step { display: flex; flex-direction: column; gap: 10px }
+
+p, h3 { margin: 0 }
+code { padding: 0; border: 0; background: none; font-size: 0.95em; font-weight: 600; overflow-wrap: anywhere }
+
+.lead { font-size: 16px }
+
+.working { display: grid; gap: 10px; padding: 12px 14px; border: 1px solid var(--border); border-radius: 12px; background: var(--card) }
+.working h3 { font-size: 16px; font-weight: 400 }
+.working.followed { border-color: var(--followed); box-shadow: 0 0 0 3px var(--followed-soft); margin-top: 2px }
+
+.result { padding: 2px 8px; border-radius: 7px; background: var(--now-soft); color: var(--now); font-family: var(--mono) }
+.followed .result { background: var(--followed-soft); color: var(--followed) }
+
+.formula { display: flex; flex-wrap: wrap; align-items: center; row-gap: 6px; font: 17px var(--mono); white-space: pre }
+.formula :global(.chip) { padding: 3px 12px; font-size: 17px }
+
+.readings { display: flex; flex-wrap: wrap; align-items: center; gap: 6px }
+
+.problem { border-color: var(--destructive); background: var(--destructive-soft) }
+.problem h3 { color: var(--destructive); font-weight: 600 }

@@ -1,0 +1,104 @@
+// Shows the working of the current step, with each value that feeds it ready to be followed.
+import ../debugger/explanation { distinct, returned_call }
+import ../debugger/inspection { memory_at }
+import ../history/writes { Reading, Write }
+import ../state/session
+import ../state/workspace
+import ./chips { Chip, ValueText }
+
+pub view StepPanel() {
+  <section class="panel" id="step" aria-label="This step" tabindex="-1">
+    <header>
+      <h2>
+        if session.followed is none { "This step" } else { "Where it came from" }
+      </h2>
+      if session.step.line > 0 {
+        <small>"Line {session.step.line}, in {session.frames[0].title}"</small>
+      }
+    </header>
+    <div class="panel-body step">
+      match session.step.kind {
+        :start => <p class="lead">"Nothing has run yet. Press Step into to begin."</p>
+        :finish => <Ending/>
+        :line | :resume => {
+          if session.followed is none
+              and returned_call(workspace.recording, session.position) is some(call) {
+            <Returned call={call}/>
+          } else if session.explanation.writes.is_empty() {
+            <p class="lead">"This line is about to run. It makes no new value."</p>
+          }
+
+          for write in session.explanation.writes { <Working id={write}/> }
+        }
+      }
+    </div>
+  </section>
+}
+
+view Ending() {
+  if workspace.recording.problem is some(problem) {
+    <div class="working problem">
+      <h3>"The program stopped here"</h3>
+      <p>{problem.message}</p>
+      <Readings title="Values involved" readings={problem.clues}/>
+    </div>
+  } else {
+    <p class="lead">"The program has finished, and every step was recorded."</p>
+    <p class="note">
+      "Click any boxed value to travel back to the line that made it. Or go backward with the buttons below."
+    </p>
+  }
+}
+
+view Returned(call: Int) {
+  title = workspace.recording.calls[call].title
+
+  <p class="returned">
+    "Back from " <code>{title}</code>
+    if memory_at(workspace.recording, session.position).origin(:returned(call)) is some(write) {
+      " with " <Chip write={write} label="Returned" placing={:hidden}/>
+    }
+  </p>
+}
+
+view Working(id: Int) {
+  write = workspace.recording.ledger.writes.get(id) else return
+
+  <div class="working" class.followed={session.followed == id}>
+    <h3><Subject write={write}/> <span class="result"><ValueText value={write.value}/></span></h3>
+    <p class="formula">
+      for index, term in write.working.terms key index {
+        match term {
+          :text(text) => <span>{text}</span>
+          :reading(reading) => <Chip write={reading.write} label={reading.label} placing={:above}/>
+        }
+      }
+    </p>
+    <Readings title="Looked up with" readings={write.working.pickers}/>
+    if session.followed == id and write.working.inputs().is_empty() {
+      <p class="note">"This comes straight from the program's text, so the chain ends here."</p>
+    }
+  </div>
+}
+
+view Subject(write: Write) {
+  match write.cell {
+    :variable(call, _) if call != session.step.call => {
+      "The new call's " <code>{write.label}</code> " starts as "
+    }
+    :variable(_, _) | :slot(_, _) | :length(_) => { <code>{write.label}</code> " becomes " }
+    :returned(_) => { <code>{write.label}</code> " returns " }
+    :decision => "The test comes out "
+    :output => "It prints "
+  }
+}
+
+view Readings(title: Str, readings: [Reading]) {
+  if readings.is_empty() { return }
+  <p class="readings">
+    <span class="note">{title}</span>
+    for reading in distinct(readings) key reading.write {
+      <Chip write={reading.write} label={reading.label} placing={:beside}/>
+    }
+  </p>
+}

@@ -1,0 +1,43 @@
+import test_tabs { BrowserTab, css, open_tab }
+import ../app { current_line, shown }
+
+with test_tabs
+
+// Clicks a value in the working, and returns the line that it leads to and what happens there.
+pub fn follow(tab: BrowserTab, label: Str) -> Text {
+  tab.click(css(".working [aria-label='{label}']"))
+  "{current_line(tab)}: {tab.texts(css(".working h3")).join("; ")}"
+}
+
+test "a wrong total is followed all the way back to the mistake" {
+  tab = open_tab("/")
+  tab.click("Printed: 255")
+  expect tab.texts(css(".working h3")) == ["total(basket) returns 255"]
+  expect follow(tab, "sum: 255") == "9: sum becomes 255"
+  expect follow(tab, "prices[2]: 200") == "15: basket[2] becomes 200"
+  expect follow(tab, "discounted(200, 25): 200") == "3: discounted(200, 25) returns 200"
+  expect follow(tab, "saving: 0") == "2: saving becomes 0"
+  expect shown(tab, ".formula") == "percent25/100*price200"
+  expect not tab.has_text(css(".working"), "the chain ends here")
+  expect follow(tab, "percent: 25") == "15: The new call's percent starts as 25"
+  expect tab.has_text(css(".working"), "the chain ends here")
+}
+
+test "just the values that fed a write light up in the stack and the lists" {
+  tab = open_tab("/")
+  tab.click("Printed: 255")
+  _ = follow(tab, "sum: 255")
+  expect shown(tab, ".frame .input-value") == "sum55"
+  expect shown(tab, ".frame .picker") == "priceslist1 i2"
+  expect shown(tab, ".known-list .input-value b") == "200"
+  expect shown(tab, ".frame .followed") == "→255"
+}
+
+test "a step that's come to by stepping explains all that it does" {
+  tab = open_tab("/")
+  for button in ["Run back", "Step into", "Step into"] { tab.click(button) }
+  expect tab.texts(css(".working h3"))
+    == ["The new call's price starts as 200", "The new call's percent starts as 25"]
+  for button in ["Step into", "Step out"] { tab.click(button) }
+  expect shown(tab, ".returned") == "Backfromdiscounted(200,25)with200"
+}
