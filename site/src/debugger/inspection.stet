@@ -2,6 +2,7 @@
 // that made it, so the page can't show a value without having its origin.
 import ../history/recording { Recording }
 import ../history/writes { Cell }
+import ../language/syntax { Program }
 import ../running/memory { Memory }
 
 const max_names = 5
@@ -11,7 +12,11 @@ const max_names = 5
 pub data Holder { key name: Text, origin: Int?, upcoming: Int? }
 
 // A call that has begun and hasn't returned, and the line that it's on.
-pub data Frame { key call: Int, title: Text, line: Int, variables: List<Holder> }
+pub data Frame { key call: Int, function: Text?, title: Text, line: Int, variables: List<Holder> }
+
+pub fn Frame.origin_of(self, name: Str) -> Int? {
+  @variables.first_where(variable => variable.name == name)?.origin
+}
 
 // `names` are the first few ways in which the stack refers to the list.
 pub data KnownList { key list: Int, names: List<Text> }
@@ -38,6 +43,7 @@ pub fn stack(recording: Recording, position: Int) -> List<Frame> {
     call = recording.calls[step.call]
     frames.push(Frame {
       call: step.call,
+      function: call.function,
       title: call.title,
       line: step.line,
       variables: variables(recording, position, step.call),
@@ -100,4 +106,14 @@ pub fn slots(recording: Recording, position: Int, list: Int, limit: Int) -> List
     min(size, limit),
     index => holder(recording, position, :slot(list, index), "{index}"),
   )
+}
+
+// The frame that a name on this line refers to. In a recursion, that's the innermost call.
+pub fn frame_for_line(program: Program, frames: [Frame], line: Int) -> read Frame? {
+  var owner: Text? = none
+  for name, function in program.functions {
+    if function.first_line <= line <= function.last_line { owner = name }
+  }
+
+  frames.first_where(frame => frame.function == owner)
 }

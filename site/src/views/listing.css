@@ -1,9 +1,11 @@
 .listing { flex: 1; display: grid; align-content: start; min-height: 0; margin: 0; padding: 0 0 12px; overflow: auto; list-style: none; font: 13.5px/23px var(--mono) }
 
 li { display: flex; align-items: center; gap: 6px; margin: 0; padding-right: 10px; scroll-margin-block: 46px }
+li.waiting { background: var(--muted); box-shadow: inset 3px 0 var(--input) }
+li[aria-current].stopped { background: var(--destructive-soft); box-shadow: inset 3px 0 var(--destructive) }
 li[aria-current] { background: var(--now-soft); box-shadow: inset 3px 0 var(--now) }
 
-code { padding: 0; border: 0; background: none; font: inherit; white-space: pre }
+code { padding: 0 8px 0 0; border: 0; background: none; font: inherit; white-space: pre }
 
 .gutter { flex: none; width: 52px; padding: 0 8px 0 0; color: var(--muted-foreground); font: 12px/23px var(--mono); text-align: right }
 
@@ -11,3 +13,8 @@ code { padding: 0; border: 0; background: none; font: inherit; white-space: pre 
 .token-number { color: var(--code-number) }
 .token-words { color: var(--code-string) }
 .token-comment { color: var(--muted-foreground); font-style: italic }
+
+.variable { display: inline; width: auto; min-height: 0; padding: 0; border: 0; border-radius: 3px; font: inherit; text-decoration: underline dotted var(--input); text-underline-offset: 4px; cursor: pointer }
+.variable:hover { background: var(--followed-soft); color: var(--followed) }
+
+.listing li :global(.chip) { flex: none; min-height: 20px; padding: 0 6px; font-size: 12px }

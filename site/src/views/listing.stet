@@ -1,23 +1,71 @@
-// The program's text, with the line that's about to run.
+// The program's text, with the line that's about to run and the lines that feed it.
+import ../debugger/explanation { distinct }
+import ../debugger/inspection { frame_for_line }
 import ../language/tokens { tokenize }
 import ../state/session
 import ../state/workspace
+import ./chips { Chip }
+
+const max_margin_chips = 3
 
 pub view Listing() {
-  <ol class="listing" aria-label="Program">
+  task keep_in_view {
+    restart on session.position, session.followed
+
+    if session.step.line > 0 { Window.scroll_into_view("gutter-{session.step.line}") }
+
+    // In one column, that may have scrolled the answer to a click out of sight.
+    if session.followed is not none { Window.scroll_into_view("step") }
+  }
+
+  <ol class="listing">
     for index, text in workspace.source.lines() key index { <Line line={index + 1} text={text}/> }
   </ol>
 }
 
 view Line(line: Int, text: Str) {
-  live is_current = session.step.line == line
+  live tokens = tokenize(text)
+  live inputs_made_here = distinct(
+    session.explanation.inputs.filter(reading => workspace.recording.line_of(reading.write) == line)
+  )
 
-  <li id="line-{line}" aria-current={if @is_current { some("step") } else { none }}>
-    <span class="gutter">"{line}"</span>
+  <li
+    aria-current={if session.step.line == line { some("step") } else { none }}
+    class.waiting={session.frames[1..].any(frame => frame.line == line)}
+    class.stopped={session.step.kind == :finish}
+  >
+    <span class="gutter" id="gutter-{line}">"{line}"</span>
     <code>
-      for index, token in tokenize(text) key index {
-        <span class="token-{token.kind.name}">{token.text}</span>
+      for index, token in @tokens key index {
+        if token.kind == :name and @tokens.get(index + 1)?.text != "(" {
+          <Name name={token.text} line={line}/>
+        } else {
+          <span class="token-{token.kind.name}">{token.text}</span>
+        }
       }
     </code>
+    for index, reading in @inputs_made_here key reading.write {
+      if index < max_margin_chips {
+        <Chip write={reading.write} label={reading.label} placing={:beside}/>
+      }
+    }
   </li>
+}
+
+// A variable's name, which can be clicked while it has a value.
+view Name(name: Str, line: Int) {
+  live origin = frame_for_line(workspace.program, session.frames, line)?.origin_of(name)
+
+  if @origin is some(write) {
+    <button
+      class="plain variable"
+      tabindex="-1"
+      data-tip="{name} is {workspace.recording.ledger.writes[write].value.text()}. Click to see why."
+      on.click={session.follow(write)}
+    >
+      {name}
+    </button>
+  } else {
+    <span>{name}</span>
+  }
 }

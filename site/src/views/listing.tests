@@ -1,0 +1,22 @@
+import test_tabs { css, open_tab }
+import ../app { current_line, shown }
+
+with test_tabs
+
+test "a name in the program can be clicked while it has a value" {
+  tab = open_tab("/")
+  expect shown(tab, ".variable") == "basket basket basket basket"
+  tab.click("Printed: 255")
+  expect shown(tab, ".waiting .gutter") == "16"
+  name = css(".listing li:nth-child(7) .variable")
+  expect tab.attribute(name, "data-tip") == "sum is 255. Click to see why."
+  tab.click(name)
+  expect current_line(tab) == "9"
+}
+
+test "each input is shown beside the line that made it" {
+  tab = open_tab("/")
+  for _ in 0..4 { tab.click("Back into") }
+  expect shown(tab, ".listing li:has(.chip) .gutter") == "9 15"
+  expect shown(tab, ".listing .chip") == "sum55 prices[2]200"
+}
