@@ -13,7 +13,7 @@ pub var followed: Int? = none
 pub live step = workspace.recording.steps[@position]
 pub live frames = inspection.stack(workspace.recording, @position)
 pub live explanation = explain(workspace.recording, @position, @followed)
-pub live survey = breakpoints.survey(workspace.recording, [])
+pub live survey = breakpoints.survey(workspace.recording, workspace.breakpoints)
 
 pub fn can_travel(direction: Direction, stride: Stride) -> Bool {
   end = if direction == :forward { workspace.recording.last_position() } else { 0 }

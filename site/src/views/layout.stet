@@ -1,5 +1,6 @@
 // Arranges the panels in resizable panes, or in one column on a narrow screen.
 import extra/panes { Pane, Panes }
+import ./breakpoint_list { BreakpointList }
 import ./console { OutputPanel }
 import ./heap { ListsPanel }
 import ./listing { Listing }
@@ -62,5 +63,6 @@ view ProgramPanel() {
   <section class="panel" aria-label="Program">
     <header><h2>"Program"</h2></header>
     <Listing/>
+    <BreakpointList/>
   </section>
 }

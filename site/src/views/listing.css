@@ -18,3 +18,11 @@ code { padding: 0 8px 0 0; border: 0; background: none; font: inherit; white-spa
 .variable:hover { background: var(--followed-soft); color: var(--followed) }
 
 .listing li :global(.chip) { flex: none; min-height: 20px; padding: 0 6px; font-size: 12px }
+
+button.gutter { position: relative; min-height: 0; border-radius: 0; cursor: pointer }
+button.gutter::before { content: ""; position: absolute; top: 6px; left: 11px; width: 11px; height: 11px; border-radius: 50%; background: var(--breakpoint); opacity: 0 }
+button.gutter:hover::before { opacity: 0.35 }
+button.gutter[aria-pressed="true"] { background: none; color: var(--breakpoint) }
+button.gutter[aria-pressed="true"]::before { opacity: 1 }
+button.gutter.conditional::before { border-radius: 2px; rotate: 45deg; scale: 0.9 }
+span.gutter { opacity: 0.5 }

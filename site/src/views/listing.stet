@@ -34,7 +34,7 @@ view Line(line: Int, text: Str) {
     class.waiting={session.frames[1..].any(frame => frame.line == line)}
     class.stopped={session.step.kind == :finish}
   >
-    <span class="gutter" id="gutter-{line}">"{line}"</span>
+    <Gutter line={line}/>
     <code>
       for index, token in @tokens key index {
         if token.kind == :name and @tokens.get(index + 1)?.text != "(" {
@@ -67,5 +67,24 @@ view Name(name: Str, line: Int) {
     </button>
   } else {
     <span>{name}</span>
+  }
+}
+
+view Gutter(line: Int) {
+  live breakpoint = workspace.breakpoints.first_where(other => other.line == line)
+
+  if workspace.program.runnable_lines.has(line) {
+    <button
+      id="gutter-{line}"
+      class="plain gutter"
+      class.conditional={@breakpoint is some(set) and not set.condition.is_blank()}
+      aria-label="Breakpoint on line {line}"
+      aria-pressed={@breakpoint is not none}
+      on.click={workspace.toggle_breakpoint(line)}
+    >
+      "{line}"
+    </button>
+  } else {
+    <span class="gutter" id="gutter-{line}">"{line}"</span>
   }
 }

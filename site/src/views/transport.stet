@@ -43,7 +43,14 @@ pub view Transport() {
         }
       </div>
     }
+    <p id="hit" role="status">{hit_text(session.survey.hits.positions, session.position)}</p>
   </div>
+}
+
+fn hit_text(hits: [Int], position: Int) -> Text {
+  if hits.is_empty() { return "" }
+  index = hits.find(position) else return hits.size.with_noun("breakpoint hit", "breakpoint hits")
+  "At hit {(index + 1).with_commas()} of {hits.size.with_commas()}"
 }
 
 view ControlButton(control: Control) {
