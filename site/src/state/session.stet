@@ -2,6 +2,7 @@
 import ../debugger/breakpoints
 import ../debugger/explanation { explain }
 import ../debugger/inspection
+import ../debugger/trail { Hop, Trail }
 import ../debugger/travel { Direction, Stride, destination }
 import ./workspace
 
@@ -9,6 +10,7 @@ pub var position = workspace.recording.last_position()
 
 // The write that they clicked to get here.
 pub var followed: Int? = none
+pub var trail = Trail()
 
 pub live step = workspace.recording.steps[@position]
 pub live frames = inspection.stack(workspace.recording, @position)
@@ -29,5 +31,8 @@ pub fn go_to(target: Int) { (@position, @followed) = (target, none) }
 
 // Travels to just before a write is made, when the values that feed it are still there to see.
 pub fn follow(write: Int) {
+  @trail.add(Hop { write, from: @position }, @followed)
   (@position, @followed) = (workspace.recording.ledger.writes[write].step, write)
 }
+
+pub fn clear_trail() { @trail = Trail() }

@@ -5,6 +5,7 @@ import ../history/writes { Reading, Write }
 import ../state/session
 import ../state/workspace
 import ./chips { Chip, ValueText }
+import ./trail_list { TrailList }
 
 pub view StepPanel() {
   <section class="panel" id="step" aria-label="This step" tabindex="-1">
@@ -31,6 +32,7 @@ pub view StepPanel() {
           for write in session.explanation.writes { <Working id={write}/> }
         }
       }
+      <TrailList/>
     </div>
   </section>
 }

@@ -1,0 +1,14 @@
+header { display: flex; align-items: center; justify-content: space-between }
+
+ol { margin: 0 0 0 5px; padding: 0; border-left: 2px solid var(--followed-soft); list-style: none }
+li { margin: 0 }
+
+li button { position: relative; display: flex; align-items: baseline; justify-content: space-between; gap: 12px; width: 100%; min-height: 0; padding: 3px 8px 3px 14px; border-radius: 0 6px 6px 0; overflow-wrap: anywhere; cursor: pointer }
+li button:hover { background: var(--secondary) }
+li button::before { content: ""; position: absolute; top: 8px; left: -6px; box-sizing: border-box; width: 10px; height: 10px; border: 2px solid var(--followed); border-radius: 50%; background: var(--background) }
+
+li button[aria-current="true"] { background: var(--followed-soft); color: var(--followed) }
+li button[aria-current="true"]::before { background: var(--followed) }
+
+.value { font: 13px/20px var(--mono) }
+small { color: var(--muted-foreground); text-align: right }

@@ -1,0 +1,29 @@
+import test_tabs { css, open_tab }
+import ../app { current_line, shown }
+import ./step { follow }
+
+with test_tabs
+
+test "a wrong turn is retraced, and replaced by another" {
+  tab = open_tab("/")
+  tab.click("Printed: 255")
+  for label in ["sum: 255", "sum: 55", "sum: 15"] { _ = follow(tab, label) }
+  tab.click(css(".trail li:nth-child(3) button"))
+  expect current_line(tab) == "9" and shown(tab, "#position b") == "13"
+  expect shown(tab, ".crumb .value") == "total(basket)=255 sum=255 sum=55 sum=15"
+
+  _ = follow(tab, "prices[2]: 200")
+  expect shown(tab, ".crumb .value") == "total(basket)=255 sum=255 basket[2]=200"
+  expect tab.texts(css(".crumb[aria-current=true] small")) == ["line 15, in main program"]
+}
+
+test "the trail outlasts stepping, and leads back to where it began" {
+  tab = open_tab("/")
+  for button in ["Printed: 255", "Back into", "Where you started", "Printed: 255"] {
+    tab.click(button)
+  }
+
+  expect tab.count(css(".crumb")) == 1
+  tab.click("Clear")
+  expect tab.count(css(".crumb")) == 0 and current_line(tab) == "11"
+}
