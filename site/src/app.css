@@ -6,4 +6,4 @@ h1 { display: flex; align-items: center; gap: 7px; margin: 0; color: var(--prima
 
 main { flex: 1; min-height: 0; overflow: auto }
 
-footer { display: grid; gap: 6px; padding: 10px 14px; border-top: 1px solid var(--border); background: var(--sidebar) }
+footer { display: grid; gap: 6px; padding: 4px 14px 10px; border-top: 1px solid var(--border); background: var(--sidebar) }

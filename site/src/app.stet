@@ -3,6 +3,7 @@ import widgets/shortcuts
 import widgets/tooltips
 import ./state/session
 import ./views/layout { Debugger }
+import ./views/timeline { Timeline }
 import ./views/transport { Transport }
 
 view Page() {
@@ -21,7 +22,7 @@ view Page() {
       <p class="note wide-only">"A debugger that rewinds"</p>
     </header>
     <main><Debugger/></main>
-    <footer><Transport/></footer>
+    <footer><Timeline/><Transport/></footer>
     <tooltips.Tooltips/>
   </div>
 }
