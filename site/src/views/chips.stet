@@ -17,7 +17,7 @@ pub view Chip(write: Int, label: Str, placing: Placing) {
     class.input-value={session.explanation.inputs.any(reading => reading.write == write)}
     class.picker={session.explanation.pickers.any(reading => reading.write == write)}
     aria-label="{label}: {made.value.text()}"
-    data-tip="Go to where this was made, on line {workspace.recording.line_of(write)}"
+    data-tip="Made on line {workspace.recording.line_of(write)}"
     on.click={session.follow(write)}
   >
     if placing != :hidden { <span class="name">{label}</span> }

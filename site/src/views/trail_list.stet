@@ -6,7 +6,7 @@ import ./chips { ValueText }
 pub view TrailList() {
   first = session.trail.hops.first() else return
 
-  <nav class="trail" aria-label="Your trail">
+  <section class="trail" aria-label="Your trail">
     <header>
       <h2>"Your trail"</h2>
       <button class="ghost small" on.click={session.clear_trail()}>"Clear"</button>
@@ -19,7 +19,7 @@ pub view TrailList() {
       </li>
       for hop in session.trail.hops { <Crumb id={hop.write}/> }
     </ol>
-  </nav>
+  </section>
 }
 
 view Crumb(id: Int) {
