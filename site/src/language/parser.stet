@@ -20,6 +20,11 @@ pub fn parse(source: Str) -> Program fails SyntaxError {
   parser.program
 }
 
+pub fn first_error(source: Str) -> SyntaxError? {
+  _ = parse(source) catch error { return error }
+  none
+}
+
 fn check_call(call: CallSite, program: Program) {
   wanted = Builtin.named(call.name)?.parameter_count
     else program.functions.get(call.name)?.parameters.size

@@ -6,11 +6,22 @@ import ../debugger/trail { Hop, Trail }
 import ../debugger/travel { Direction, Stride, destination }
 import ./workspace
 
-pub var position = workspace.recording.last_position()
+// A place in the run of `source`. `followed` is the write that was clicked to get there.
+data Place { source: Text, position: Int, followed: Int? = none, trail: Trail = Trail() }
 
-// The write that they clicked to get here.
-pub var followed: Int? = none
-pub var trail = Trail()
+var chosen: Place? = none
+
+// A place means nothing in another run. So however the program changes, even from another tab, the
+// person starts at its finish, which is where a wrong answer shows.
+live place = if @chosen is some(last) and last.source == workspace.source {
+  last
+} else {
+  Place { source: workspace.source, position: workspace.recording.last_position() }
+}
+
+pub live position = @place.position
+pub live followed = @place.followed
+pub live trail = @place.trail
 
 pub live step = workspace.recording.steps[@position]
 pub live frames = inspection.stack(workspace.recording, @position)
@@ -27,12 +38,20 @@ pub fn go(direction: Direction, stride: Stride) {
   go_to(destination(workspace.recording.steps, @survey.hits, @position, direction, stride))
 }
 
-pub fn go_to(target: Int) { (@position, @followed) = (target, none) }
+pub fn go_to(target: Int) {
+  @chosen = Place { ..@place, position: target, followed: none }
+}
 
 // Travels to just before a write is made, when the values that feed it are still there to see.
 pub fn follow(write: Int) {
-  @trail.add(Hop { write, from: @position }, @followed)
-  (@position, @followed) = (workspace.recording.ledger.writes[write].step, write)
+  var next = Place {
+    ..@place,
+    position: workspace.recording.ledger.writes[write].step,
+    followed: write,
+  }
+
+  next.trail.add(Hop { write, from: @position }, @followed)
+  @chosen = next
 }
 
-pub fn clear_trail() { @trail = Trail() }
+pub fn clear_trail() { @chosen = Place { ..@place, trail: Trail() } }

@@ -1,5 +1,7 @@
 // Arranges the panels in resizable panes, or in one column on a narrow screen.
+import icons { Icon }
 import extra/panes { Pane, Panes }
+import ../state/workspace
 import ./breakpoint_list { BreakpointList }
 import ./console { OutputPanel }
 import ./heap { ListsPanel }
@@ -61,7 +63,13 @@ view Stacked(top_label: Str, bottom_label: Str, bottom_size: Int, top: view(), b
 
 view ProgramPanel() {
   <section class="panel" aria-label="Program">
-    <header><h2>"Program"</h2></header>
+    <header>
+      <h2>"Program"</h2>
+      <button class="small end" on.click={workspace.begin_editing()}>
+        <Icon name={icons.pencil}/>
+        if workspace.draft is none { "Edit" } else { "Go on editing" }
+      </button>
+    </header>
     <Listing/>
     <BreakpointList/>
   </section>

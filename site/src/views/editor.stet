@@ -1,0 +1,61 @@
+// Where the program is written, beside a guide to the language.
+import icons { Icon }
+import extra/code_view
+import ../language/parser { first_error }
+import ../state/workspace
+import ./guide { LanguageGuide }
+
+pub view Editor() {
+  var text: Text = workspace.draft else workspace.source
+  live error = first_error(@text)
+  live marks: List<code_view.Mark> = match @error {
+    some(found) => [
+      code_view.Mark { line: found.line, start: 0, end: @text.lines()[found.line - 1].size },
+    ]
+    none => []
+  }
+
+  task keep_draft {
+    restart on @text
+
+    workspace.keep_draft(@text)
+  }
+
+  fn finish() {
+    if @error is none { workspace.finish_editing(@text) }
+  }
+
+  <div class="editor">
+    <section class="panel" aria-label="Editor">
+      <header>
+        <h2>"Program"</h2>
+        <button class="ghost small end" on.click={workspace.discard_draft()}>
+          "Discard changes"
+        </button>
+        <button
+          class="primary small"
+          data-tip="Or press Ctrl+Enter"
+          disabled={@error is not none}
+          on.click={finish()}
+        >
+          <Icon name={icons.play}/>"Run it"
+        </button>
+      </header>
+      <div class="panel-body">
+        // Pebble's keywords and comments are nearly all Ruby's, so it borrows those colors.
+        <code_view.CodeField
+          aria-label="Your program"
+          autofocus
+          language="ruby"
+          value={edit @text}
+          marks={@marks}
+          on.keydown={if event.key == "Enter" and (event.ctrl or event.meta) { finish() }}
+        />
+      </div>
+      <p class="verdict" class.wrong={@error is not none} role="status">
+        if @error is some(found) { "Line {found.line}: {found.message}" } else { "Ready to run." }
+      </p>
+    </section>
+    <LanguageGuide/>
+  </div>
+}

@@ -1,0 +1,52 @@
+import test_tabs { BrowserTab, css, open_tab }
+import ../app { shown }
+
+with test_tabs
+
+pub fn run_program(tab: BrowserTab, source: Str) {
+  tab.click("Edit")
+  tab.type("Your program", source.replace("; ", "\n"))
+  tab.click("Run it")
+}
+
+test "a program with a mistake can't be run until it's mended" {
+  tab = open_tab("/")
+  for button in ["Printed: 255", "Edit"] { tab.click(button) }
+  tab.type("Your program", "x = 6\nprint(x *)")
+  tab.press_in("Your program", "ctrl+enter")
+  expect tab.is_visible("Line 2: Expected a value, but found “)”.") and tab.is_disabled("Run it")
+  tab.type("Your program", "x = 6\nprint(x * 7)")
+  tab.press_in("Your program", "ctrl+enter")
+  expect shown(tab, ".printed") == "42" and tab.count(css(".crumb")) == 0
+  expect shown(tab, ".gutter") == "1 2"
+  tab.press("left")
+  expect tab.texts(css("#position")) == ["Step 2 of 3"]
+}
+
+test "the program, its breakpoints and a half-written draft outlast a reload" {
+  tab = open_tab("/")
+  run_program(tab, "print(1); print(2)")
+  for button in ["Breakpoint on line 2", "Edit"] { tab.click(button) }
+  tab.type("Your program", "print(")
+  tab.reload()
+  expect shown(tab, ".printed") == "1 2" and shown(tab, ".gutter[aria-pressed=true]") == "2"
+  tab.click("Go on editing")
+  expect tab.value("Your program") == "print("
+  for button in ["Discard changes", "Edit"] { tab.click(button) }
+  expect tab.value("Your program") == "print(1)\nprint(2)"
+}
+
+test "an edit in another tab starts this one over" {
+  (tab, other) = (open_tab("/"), open_tab("/"))
+  tab.click("Printed: 255")
+  run_program(other, "")
+  expect tab.texts(css("#position")) == ["Step 1 of 1"] and tab.count(css(".crumb")) == 0
+}
+
+test "it still works when nothing can be saved" {
+  tab = open_tab("/")
+  tab.set_storage_full(true)
+  run_program(tab, "print(7)")
+  tab.click("Breakpoint on line 1")
+  expect shown(tab, ".printed") == "7" and tab.is_visible("1 breakpoint hit")
+}
