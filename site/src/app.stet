@@ -1,35 +1,34 @@
-import icons { Icon }
+import widgets/dialog
 import widgets/shortcuts
+import widgets/toasts
 import widgets/tooltips
 import ./state/session
 import ./state/workspace
+import ./views/case_file { CaseFile }
 import ./views/editor { Editor }
 import ./views/layout { Debugger }
 import ./views/timeline { Timeline }
+import ./views/top_bar { TopBar }
 import ./views/transport { Transport }
 
-view Page() {
-  var listener = shortcuts.Listener()
+var listener = shortcuts.Listener()
 
-  <div
-    class="app"
-    on.keydown={
-      if workspace.is_editing { return }
-      if @listener.press(event, transport.commands()) is some(control) {
-        session.go(control.direction, control.stride)
-      }
-    }
-  >
-    <header class="top">
-      <h1><Icon name={icons.history}/>"Hindsight"</h1>
-      <p class="note wide-only">"A debugger that rewinds"</p>
-    </header>
-    if workspace.is_editing {
-      <main><Editor key={workspace.address}/></main>
-    } else {
-      <main><Debugger/></main>
-      <footer><Timeline/><Transport/></footer>
-    }
+fn press(key: KeyEvent) {
+  if workspace.is_editing { return }
+  control = @listener.press(key, transport.commands()) else return
+  session.go(control.direction, control.stride)
+}
+
+view Page() {
+  <div class="app" on.keydown={press(event)}>
+    <TopBar/>
+    <main>
+      <CaseFile/>
+      if workspace.is_editing { <Editor key={workspace.case.id}/> } else { <Debugger/> }
+    </main>
+    if not workspace.is_editing { <footer><Timeline/><Transport/></footer> }
     <tooltips.Tooltips/>
+    <toasts.ToastList/>
+    <dialog.ConfirmDialog/>
   </div>
 }

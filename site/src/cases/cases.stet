@@ -1,17 +1,16 @@
 // The programs that come with the page. Each case has one mistake to track down.
 
-// `expected` is what the program prints once it's mended.
+// `expected` is what the program prints once it's mended, if it has a mistake.
 pub data Case {
   key id: Text,
   title: Text,
   story: Text,
-  hint: Text,
+  hint: Text? = none,
   source: Text,
-  expected: List<Text>,
+  expected: List<Text>? = none,
 }
 
-pub const own_program: Str = embed "own.pebble"
-
+const starter: Str = embed "own.pebble"
 const bill: Str = embed "bill.pebble"
 const backup: Str = embed "backup.pebble"
 const stairs: Str = embed "stairs.pebble"
@@ -60,3 +59,15 @@ pub const all: List<Case> = [
     expected: ["[2, 3, 5, 6, 8, 9]"],
   },
 ]
+
+pub const own = Case {
+  id: "own",
+  title: "Your own program",
+  story: "Press Edit, and write anything. It's kept in this browser.",
+  source: starter,
+}
+
+pub fn after(case: Case) -> Case {
+  index = all.find_where(other => other.id == case.id) else return own
+  all.get(index + 1) else own
+}

@@ -1,4 +1,3 @@
-# This one is yours. Press Edit, and write anything.
 def factorial(n)
   if n == 0
     return 1

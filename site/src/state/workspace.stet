@@ -1,8 +1,10 @@
 // The program that's open, and its recording.
 import json { Json }
+import router
 import storage
-import ../cases/cases
+import ../cases/addresses { case_at }
 import ../debugger/document { Document }
+import ../debugger/output { printed_text }
 import ../language/parser { parse }
 import ../language/syntax { Program }
 import ../running/statements { record }
@@ -13,10 +15,9 @@ Shelf is Json
 
 live shelf = storage.slot("hindsight", Shelf {})
 
-pub live address = "bill"
-pub live original = cases.all[0].source
+pub live case = case_at(router.fragment())
 
-live document = @shelf.value.documents.get(@address) else Document { source: @original }
+live document = @shelf.value.documents.get(@case.id) else Document { source: @case.source }
 
 pub live source = @document.source
 pub live draft = @document.draft
@@ -24,10 +25,18 @@ pub live breakpoints = @document.breakpoints
 pub live program = parse(@source) catch _ { Program {} }
 pub live recording = record(@program)
 
-pub var is_editing = false
+pub live is_solved = @case.expected is some(lines)
+  and @recording.problem is none
+  and @recording.output.size == lines.size
+  and printed_text(@recording) == lines
+
+// The address of the program whose editor is open.
+var editing: Text? = none
+
+pub live is_editing = @editing == @case.id
 
 fn change(make_change: pure fn(edit Document)) {
-  (key, fresh) = (@address, Document { source: @original })
+  (key, fresh) = (@case.id, Document { source: @case.source })
   @shelf.change(saved => make_change(edit saved.documents.get_or_insert(key, fresh)))
 }
 
@@ -35,7 +44,7 @@ pub fn toggle_breakpoint(line: Int) { change(it => it.toggle_breakpoint(line)) }
 
 pub fn set_condition(line: Int, condition: Str) { change(it => it.set_condition(line, condition)) }
 
-pub fn begin_editing() { @is_editing = true }
+pub fn begin_editing() { @editing = @case.id }
 
 pub fn keep_draft(text: Str) {
   change(it => it.draft = if text == it.source { none } else { text })
@@ -43,10 +52,10 @@ pub fn keep_draft(text: Str) {
 
 pub fn discard_draft() {
   change(it => it.draft = none)
-  @is_editing = false
+  @editing = none
 }
 
 pub fn finish_editing(text: Str) {
   change(it => it.rewrite(text))
-  @is_editing = false
+  @editing = none
 }

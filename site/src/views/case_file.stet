@@ -1,0 +1,64 @@
+// The menu of programs, and the story of the one that's open.
+import icons { Icon }
+import router
+import widgets/dialog
+import widgets/menus
+import ../cases/cases { Case }
+import ../state/workspace
+
+pub view CaseMenu() {
+  <menus.Menu>
+    view label() { <Icon name={icons.bug}/> "Programs" }
+    for case in cases.all { <CaseItem case={case}/> }
+    <hr/>
+    <CaseItem case={cases.own}/>
+  </menus.Menu>
+}
+
+view CaseItem(case: Case) {
+  <menus.RadioItem checked={case.id == workspace.case.id} on.click={open(case)}>
+    {case.title}
+  </menus.RadioItem>
+}
+
+fn open(case: Case) { router.push("#{case.id}") }
+
+pub view CaseFile() {
+  <section class="case" class.solved={workspace.is_solved} aria-label="About this program">
+    <p>
+      <strong>{workspace.case.title}</strong>
+      if workspace.is_solved {
+        "Solved! It now prints what it should."
+      } else {
+        "{workspace.case.story}"
+      }
+    </p>
+    if workspace.source != workspace.case.source and not workspace.is_editing {
+      <button class="ghost small" on.click={restore()}>"Restore the original"</button>
+    }
+
+    if workspace.is_solved {
+      <button class="primary small" on.click={open(cases.after(workspace.case))}>
+        "Next program"
+      </button>
+    } else if workspace.case.hint is some(hint) {
+      <menus.Popover class="ghost small" popup_label="A hint">
+        view label() { <Icon name={icons.lightbulb}/> "Hint" }
+        <p>"{hint} Press Edit to mend it."</p>
+      </menus.Popover>
+    }
+  </section>
+}
+
+action restore() {
+  skip if running
+
+  if await dialog.confirm(
+    "Restore the original program?",
+    detail: "Your changes to it will be lost.",
+    accept: "Restore",
+    is_destructive: true,
+  ) {
+    workspace.finish_editing(workspace.case.source)
+  }
+}

@@ -1,0 +1,68 @@
+import test_tabs { css, open_tab }
+import ../app { current_line, shown }
+import ./editor { run_program }
+import ./step { follow }
+
+with test_tabs
+
+const solved = "Solved! It now prints what it should."
+
+test "mending a case solves it, and each program keeps its own changes" {
+  set_time_limit(120s)
+  tab = open_tab("/")
+  tab.click("Breakpoint on line 3")
+  run_program(tab, cases.all[0].source.replace("percent / 100 * price", "price * percent / 100"))
+  expect tab.has_text(css(".case"), solved)
+
+  tab.click("Next program")
+  expect shown(tab, ".printed") == "Before:[72,85,58] After:[72,85,58]"
+  expect shown(tab, ".gutter[aria-pressed=true]") == ""
+
+  tab.back()
+  expect shown(tab, ".printed") == "Topay:205" and shown(tab, ".gutter[aria-pressed=true]") == "3"
+  for button in ["Restore the original", "Restore"] { tab.click(button) }
+  expect shown(tab, ".printed") == "Topay:255" and not tab.has_text(css(".case"), solved)
+}
+
+test "a draft stays with its own program" {
+  tab = open_tab("/")
+  tab.click("Edit")
+  tab.type("Your program", "half =")
+  for button in ["Programs", "Your own program", "Edit"] { tab.click(button) }
+  expect tab.value("Your program") == cases.own.source
+  for button in ["Programs", "The bill that's too big", "Go on editing"] { tab.click(button) }
+  expect tab.value("Your program") == "half ="
+}
+
+test "in a recursion, each call's variable leads to that call's own write" {
+  tab = open_tab("/#stairs")
+  expect tab.count(css(".bar.shade-1")) == 15
+  for button in ["Breakpoint on line 4", "Run back"] { tab.click(button) }
+  expect shown(tab, ".frame h3") == "ways(1) ways(3) ways(5) mainprogram"
+
+  // Two other calls have written a `small` since ways(5) did.
+  tab.click(css(".frame:nth-child(3) [aria-label^=small]"))
+  expect current_line(tab) == "6" and shown(tab, ".frame h3") == "ways(5) mainprogram"
+  expect shown(tab, ".formula") == "ways(4)3"
+}
+
+test "a crash keeps its stack, and its clues can be followed" {
+  tab = open_tab("/#search")
+  expect tab.is_visible("sorted has no slot 6. Its slots go from 0 to 5.")
+  expect current_line(tab) == "7" and shown(tab, ".frame h3") == "find(primes,17) mainprogram"
+  expect follow(tab, "middle: 6") == "6: middle becomes 6"
+  expect follow(tab, "high: 6") == "4: high becomes 6"
+}
+
+test "a shared link opens the same program in another browser" {
+  tab = open_tab("/#own")
+  run_program(tab, `print("é?", 6 * 7)`)
+  tab.click("Share")
+  link = tab.copied() else panic("nothing was copied")
+  expect link.starts_with("http")
+  address = "/#{link.cut('#').1 else ""}"
+  friend = open_tab(address, browser: "friend")
+  expect shown(friend, ".printed") == "é?42"
+  friend.visit(address[..address.size - 4])
+  expect friend.is_visible("A damaged link")
+}
