@@ -68,3 +68,18 @@ test "a click on a variable, a slot or a length goes to its latest write" {
     expect current_line(tab) == line
   }
 }
+
+test "the keys don't step while the help is open, or while they move a divider" {
+  tab = open_tab("/")
+  tab.click("Help")
+  expect tab.count(css(".shortcuts dt")) == 8
+  tab.press("left")
+  tab.click("Got it")
+  tab.press_in(css("[role=separator][aria-label*=Program]"), "left")
+  expect shown(tab, "#position b") == "17"
+}
+
+test "random clicking and typing never breaks the page" {
+  set_time_limit(120s)
+  open_tab(each("/#twins", "/#search")).run_random_steps(60)
+}

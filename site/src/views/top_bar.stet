@@ -4,8 +4,11 @@ import widgets/toasts
 import ../cases/addresses { shared_address }
 import ../state/workspace
 import ./case_file { CaseMenu }
+import ./help { Help }
 
 pub view TopBar() {
+  var shows_help = false
+
   <header>
     <h1><Icon name={icons.history}/>"Hindsight"</h1>
     <p class="note"><span class="wide-only">"A debugger that rewinds"</span></p>
@@ -13,7 +16,11 @@ pub view TopBar() {
     <button class="ghost" aria-label="Share" disabled={workspace.is_editing} on.click={share()}>
       <Icon name={icons.link}/><span class="wide-only">"Share"</span>
     </button>
+    <button class="ghost" aria-label="Help" on.click={@shows_help = true}>
+      <Icon name={icons.info}/><span class="wide-only">"Help"</span>
+    </button>
   </header>
+  if @shows_help { <Help on.close={@shows_help = false}/> }
 }
 
 action share() {
