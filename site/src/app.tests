@@ -51,7 +51,7 @@ test "the stack, the lists and the output follow the position" {
   expect tab.texts(css(".frame h3")) == ["total(basket)", "main program"]
   expect tab.texts(css(".frame small")) == ["at line 9", "waiting at line 16"]
   expect shown(tab, ".frame .holder") == "priceslist1 sum55→255 i2 basketlist1"
-  expect tab.texts(css(".known-list h3")) == ["basket, prices"]
+  expect tab.texts(css(".known-list h3")) == ["prices, basket"]
   expect shown(tab, ".length") == "len3"
   expect shown(tab, ".printed") == "" and tab.is_visible("1 line still to come")
 }

@@ -67,11 +67,12 @@ fn variables(recording: Recording, position: Int, call: Int) -> List<Holder> {
     .filter(variable => variable.origin is not none or variable.upcoming is not none)
 }
 
-// The lists that the frames can reach, directly or through other lists, oldest first.
+// The lists that the frames can reach, directly or through other lists. The running call's come
+// first.
 pub fn lists_in_reach(recording: Recording, position: Int, frames: [Frame]) -> List<KnownList> {
   memory = memory_at(recording, position)
   var waiting = Deque<(Text, Int?)>(), names = Map<Int, List<Text>>()
-  for frame in reverse frames {
+  for frame in frames {
     for variable in frame.variables { waiting.push_back((variable.name, variable.origin)) }
   }
 
@@ -89,7 +90,7 @@ pub fn lists_in_reach(recording: Recording, position: Int, frames: [Frame]) -> L
     if known.size < max_names and not known.has(name) { known.push(name) }
   }
 
-  names.map((list, known) => KnownList { list, names: known }).sorted_by(known => known.list)
+  names.map((list, known) => KnownList { list, names: known })
 }
 
 // The first `limit` slots of a list, including one that the current step adds.

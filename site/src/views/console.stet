@@ -8,6 +8,9 @@ import ./chips { Chip }
 pub view OutputPanel() {
   live printed = workspace.recording.output.partition_point(line => line.step < session.position)
   live to_come = workspace.recording.output.size - @printed
+  live is_inviting = workspace.case.expected is not none
+    and not workspace.is_solved
+    and session.trail.hops.is_empty()
 
   <section class="panel" aria-label="Output">
     <header>
@@ -16,7 +19,7 @@ pub view OutputPanel() {
         <small>"{@to_come.with_noun("line", "lines")} still to come"</small>
       }
     </header>
-    <div class="panel-body" follow={@printed}>
+    <div class="panel-body" class.inviting={@is_inviting} follow={@printed}>
       for index, line in workspace.recording.output[..@printed] key index row_height 28 {
         <PrintedLine line={line}/>
       }

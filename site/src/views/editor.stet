@@ -1,6 +1,7 @@
 // Where the program is written, beside a guide to the language.
 import icons { Icon }
 import extra/code_view
+import widgets/dialog
 import ../language/parser { first_error }
 import ../state/workspace
 import ./guide { LanguageGuide }
@@ -25,13 +26,23 @@ pub view Editor() {
     if @error is none { workspace.finish_editing(@text) }
   }
 
+  action discard() {
+    skip if running
+
+    if @text != workspace.source {
+      is_sure =
+        await dialog.confirm("Discard what you've typed?", accept: "Discard", is_destructive: true)
+      if not is_sure { return }
+    }
+
+    workspace.discard_draft()
+  }
+
   <div class="editor">
     <section class="panel" aria-label="Editor">
       <header>
         <h2>"Program"</h2>
-        <button class="ghost small end" on.click={workspace.discard_draft()}>
-          "Discard changes"
-        </button>
+        <button class="ghost small end" on.click={discard()}>"Discard changes"</button>
         <button
           class="primary small"
           data-tip="Or press Ctrl+Enter"
@@ -42,11 +53,11 @@ pub view Editor() {
         </button>
       </header>
       <div class="panel-body">
-        // Pebble's keywords and comments are nearly all Ruby's, so it borrows those colors.
+        // Pebble's keywords and comments are nearly all Python's, so it borrows those colors.
         <code_view.CodeField
           aria-label="Your program"
           autofocus
-          language="ruby"
+          language="python"
           value={edit @text}
           marks={@marks}
           on.keydown={if event.key == "Enter" and (event.ctrl or event.meta) { finish() }}

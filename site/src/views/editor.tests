@@ -31,8 +31,9 @@ test "the program, its breakpoints and a half-written draft outlast a reload" {
   tab.reload()
   expect shown(tab, ".printed") == "1 2" and shown(tab, ".gutter[aria-pressed=true]") == "2"
   tab.click("Go on editing")
+  for button in ["Discard changes", "Cancel"] { tab.click(button) }
   expect tab.value("Your program") == "print("
-  for button in ["Discard changes", "Edit"] { tab.click(button) }
+  for button in ["Discard changes", "Discard", "Edit"] { tab.click(button) }
   expect tab.value("Your program") == "print(1)\nprint(2)"
 }
 

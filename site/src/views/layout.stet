@@ -1,6 +1,7 @@
 // Arranges the panels in resizable panes, or in one column on a narrow screen.
 import icons { Icon }
 import extra/panes { Pane, Panes }
+import ../state/session
 import ../state/workspace
 import ./breakpoint_list { BreakpointList }
 import ./console { OutputPanel }
@@ -23,10 +24,26 @@ task follow_window {
 const columns = [
   Pane { label: "Program", least: 300 },
   Pane { label: "This step and output", least: 280 },
-  Pane { label: "Memory", size: 370, least: 240 },
+  Pane { label: "Memory", size: 390, least: 240 },
 ]
 
+const step_rows = [Pane { label: "Output", size: 116 }, Pane { label: "This step" }]
+const memory_rows = [Pane { label: "Call stack" }, Pane { label: "Lists", size: 220 }]
+
 pub view Debugger() {
+  task keep_in_view {
+    restart on session.position, session.followed
+
+    if session.step.line > 0 { Window.scroll_into_view("gutter-{session.step.line}") }
+
+    // The answer to a click mustn't be left scrolled out of sight.
+    if session.followed is not none {
+      Window.scroll("frames", 0, 0)
+      Window.scroll("workings", 0, 0)
+      Window.scroll_into_view("step")
+    }
+  }
+
   if @window_width < least_width_for_panes {
     <div class="one-column">
       <OutputPanel/><StepPanel/><ProgramPanel/><StackPanel/><ListsPanel/>
@@ -36,29 +53,20 @@ pub view Debugger() {
       view pane(column) {
         match column {
           0 => <ProgramPanel/>
-          1 => <Stacked top_label="This step" bottom_label="Output" bottom_size={150}>
-            view top() { <StepPanel/> }
-            view bottom() { <OutputPanel/> }
-          </Stacked>
-          else => <Stacked top_label="Call stack" bottom_label="Lists" bottom_size={190}>
-            view top() { <StackPanel/> }
-            view bottom() { <ListsPanel/> }
-          </Stacked>
+          1 => <Panes is_stacked panes={step_rows}>
+            view pane(row) {
+              if row == 0 { <OutputPanel/> } else { <StepPanel/> }
+            }
+          </Panes>
+          else => <Panes is_stacked panes={memory_rows}>
+            view pane(row) {
+              if row == 0 { <StackPanel/> } else { <ListsPanel/> }
+            }
+          </Panes>
         }
       }
     </Panes>
   }
-}
-
-view Stacked(top_label: Str, bottom_label: Str, bottom_size: Int, top: view(), bottom: view()) {
-  <Panes
-    is_stacked
-    panes={[Pane { label: top_label, least: 120 }, Pane { label: bottom_label, size: bottom_size }]}
-  >
-    view pane(row) {
-      if row == 0 { top() } else { bottom() }
-    }
-  </Panes>
 }
 
 view ProgramPanel() {

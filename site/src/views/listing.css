@@ -1,13 +1,13 @@
 .listing { flex: 1; display: grid; align-content: start; min-height: 0; margin: 0; padding: 0 0 12px; overflow: auto; list-style: none; font: 13.5px/23px var(--mono) }
 
-li { display: flex; align-items: center; gap: 6px; margin: 0; padding-right: 10px; scroll-margin-block: 46px }
+li { display: flex; align-items: center; gap: 6px; margin: 0; padding-right: 10px }
 li.waiting { background: var(--muted); box-shadow: inset 3px 0 var(--input) }
 li[aria-current].stopped { background: var(--destructive-soft); box-shadow: inset 3px 0 var(--destructive) }
 li[aria-current] { background: var(--now-soft); box-shadow: inset 3px 0 var(--now) }
 
 code { padding: 0 8px 0 0; border: 0; background: none; font: inherit; white-space: pre }
 
-.gutter { flex: none; width: 52px; padding: 0 8px 0 0; color: var(--muted-foreground); font: 12px/23px var(--mono); text-align: right }
+.gutter { flex: none; width: 52px; padding: 0 8px 0 0; color: var(--muted-foreground); font: 12px/23px var(--mono); text-align: right; scroll-margin-block: 46px }
 
 .token-keyword { color: var(--code-keyword); font-weight: 600 }
 .token-number { color: var(--code-number) }
@@ -25,4 +25,4 @@ button.gutter:hover::before { opacity: 0.35 }
 button.gutter[aria-pressed="true"] { background: none; color: var(--breakpoint) }
 button.gutter[aria-pressed="true"]::before { opacity: 1 }
 button.gutter.conditional::before { border-radius: 2px; rotate: 45deg; scale: 0.9 }
-span.gutter { opacity: 0.5 }
+span.gutter { opacity: 0.7 }

@@ -9,15 +9,6 @@ import ./chips { Chip }
 const max_margin_chips = 3
 
 pub view Listing() {
-  task keep_in_view {
-    restart on session.position, session.followed
-
-    if session.step.line > 0 { Window.scroll_into_view("gutter-{session.step.line}") }
-
-    // In one column, that may have scrolled the answer to a click out of sight.
-    if session.followed is not none { Window.scroll_into_view("step") }
-  }
-
   <ol class="listing">
     for index, text in workspace.source.lines() key index { <Line line={index + 1} text={text}/> }
   </ol>

@@ -21,3 +21,5 @@ code { padding: 0; border: 0; background: none; font-size: 0.95em; font-weight: 
 
 .problem { border-color: var(--destructive); background: var(--destructive-soft) }
 .problem h3 { color: var(--destructive); font-weight: 600 }
+
+samp { font: 14px/1.6 var(--mono); white-space: pre-wrap }

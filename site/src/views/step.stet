@@ -17,7 +17,7 @@ pub view StepPanel() {
         <small>"Line {session.step.line}, in {session.frames[0].title}"</small>
       }
     </header>
-    <div class="panel-body step">
+    <div class="panel-body step" id="workings">
       match session.step.kind {
         :start => <p class="lead">"Nothing has run yet. Press Step into to begin."</p>
         :finish => <Ending/>
@@ -46,6 +46,11 @@ view Ending() {
     </div>
   } else {
     <p class="lead">"The program has finished, and every step was recorded."</p>
+    if not workspace.is_solved and workspace.case.expected is some(lines) {
+      <div class="working">
+        <p class="note">"It should have printed"</p><samp>{lines.join("\n")}</samp>
+      </div>
+    }
     <p class="note">
       "Click any boxed value to travel back to the line that made it. Or go backward with the buttons below."
     </p>

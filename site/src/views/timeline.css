@@ -9,7 +9,7 @@ path { fill: none; stroke-linecap: round; vector-effect: non-scaling-stroke }
 
 .bars { position: relative; height: 78px }
 .bar { position: absolute; display: flex; align-items: center; min-width: 2px; overflow: hidden; border-radius: 4px; box-shadow: inset -1px -1px var(--sidebar); container-type: size }
-.bar span { padding: 0 5px; font: 10.5px/1 var(--mono); white-space: nowrap }
+.bar span { padding: 0 5px; overflow: hidden; font: 10.5px/1.3 var(--mono); text-overflow: ellipsis; white-space: nowrap }
 
 @container (height < 11px) or (width < 34px) {
   .bar span { display: none }
