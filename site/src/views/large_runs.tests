@@ -1,0 +1,36 @@
+import test_tabs { css, open_tab }
+import ../app { shown }
+import ./editor { run_program }
+
+with test_tabs
+
+test "a loop that never ends can still be debugged" {
+  set_time_limit(120s)
+  tab = open_tab("/#own")
+  run_program(tab, "xs = []; while true; push(xs, len(xs)); print(len(xs)); end")
+  expect tab.is_visible("The program was stopped after 20,000 steps. Does a loop never end?")
+  expect tab.count(css(".known-list .holder")) == 40
+  for _ in 0..10 { tab.click("Back into") }
+  tab.click("Breakpoint on line 4")
+  tab.type("Condition for line 4", "len(xs) == 100")
+  for button in ["Run back", "Show more"] { tab.click(button) }
+  expect shown(tab, "#position b") == "301" and tab.count(css(".known-list .holder")) == 100
+}
+
+test "the browser has room for the deepest and the greediest programs" {
+  set_time_limit(120s)
+  (source, message) = each(
+    ("def f(n); return 1 + f(n + 1); end; f(0)", "The calls are 200 deep."),
+    (
+      "def f(); for i in [1]; while true; return [[f()]]; end; end; end; f()",
+      "The calls are too deep.",
+    ),
+    ("a = []; while true; push(a, 1); a = copy(a); end", "The program made more values"),
+    ("a = []; while true; push(a, copy(a)); end", "The program made more values"),
+  )
+  tab = open_tab("/#own")
+  run_program(tab, source)
+  expect tab.has_text(css(".problem"), message)
+  tab.click("Back into")
+  expect tab.count(css(".problem")) == 0
+}
