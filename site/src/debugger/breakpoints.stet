@@ -26,6 +26,14 @@ pub fn survey(recording: Recording, breakpoints: [Breakpoint]) -> Survey {
 
   // A line that's resumed after a call isn't hit a second time.
   claim every hit in result.hits.positions { recording.steps[hit].kind == :line }
+  claim every hit in result.hits.positions {
+    any breakpoint in breakpoints { breakpoint.line == recording.steps[hit].line }
+  }
+
+  // A breakpoint with no condition is hit whenever its line begins.
+  claim every position in 0..recording.steps.size {
+    if always_stops(recording.steps[position], breakpoints) { result.hits.positions.has(position) }
+  }
 
   by_line = Map.of(breakpoints, breakpoint => (breakpoint.line, Condition(breakpoint.condition)))
   verdicts = recording.steps.map(step => judge(step, recording.ledger, by_line))
@@ -35,8 +43,17 @@ pub fn survey(recording: Recording, breakpoints: [Breakpoint]) -> Survey {
   }
 }
 
+spec fn always_stops(step: Step, breakpoints: [Breakpoint]) -> Bool {
+  step.kind == :line
+    and breakpoints.any(breakpoint => breakpoint.line == step.line)
+    and breakpoints.all(
+      breakpoint => breakpoint.line != step.line or breakpoint.condition.is_blank()
+    )
+}
+
 fn judge(step: Step, ledger: Ledger, by_line: Map<Int, Condition>) -> Verdict {
   claim if result == :hit { step.kind == :line and by_line.has(step.line) }
+  claim if step.kind == :line and by_line.get(step.line) is some(:always) { result == :hit }
 
   if step.kind != :line { return :no_breakpoint }
   match by_line.get(step.line) else return :no_breakpoint {

@@ -9,6 +9,8 @@ import ../running/operators { Traced, literal }
 pub type Condition = always | test(Expression) | invalid(message: Text)
 
 pub fn Condition.new(text: Str) -> Condition {
+  claim (result is :always) == text.is_blank()
+
   if text.is_blank() { return :always }
   Condition.test(read_expression(text)) catch error { :invalid(error.message) }
 }

@@ -37,6 +37,18 @@ fn holder(recording: Recording, position: Int, cell: Cell, name: Str) -> Holder 
 
 // The running call comes first, and the main program last.
 pub fn stack(recording: Recording, position: Int) -> List<Frame> {
+  require 0 <= position < recording.steps.size
+
+  // Each variable is given with the latest write to it in its own frame's call.
+  claim every frame in result {
+    every variable in frame.variables {
+      variable.origin == recording.ledger.origin(
+        :variable(frame.call, variable.name),
+        recording.steps[position].moment,
+      )
+    }
+  }
+
   var frames = List<Frame>(), paused_at: Int? = position
   while paused_at is some(at) {
     step = recording.steps[at]

@@ -1,5 +1,7 @@
 // The proof that running backward stops at the same hits as running forward, in reverse order.
+import ../history/recording { Recording }
 import ../history/steps { Step }
+import ./breakpoints { Breakpoint, survey }
 import ./travel { Direction, Hits, destination }
 
 // Each place where someone stops who keeps running forward, until they come to the finish.
@@ -20,15 +22,22 @@ spec fn stops_backward(steps: [Step], hits: Hits, from: Int) -> [Int] {
   if next == 0 { [] } else { [next] + stops_backward(steps, hits, next) }
 }
 
-// `breakpoints.survey` claims what this requires of the hits.
-pub proof fn backward_mirrors_forward(steps: [Step], hits: Hits) {
-  require steps.size > 0
-  require every hit in hits.positions { 0 < hit < steps.size - 1 }
-  claim stops_forward(steps, hits, 0) == hits.positions
-  claim stops_backward(steps, hits, steps.size - 1) == stops_forward(steps, hits, 0).reversed()
+pub proof fn backward_mirrors_forward(recording: Recording, breakpoints: [Breakpoint]) {
+  claim if survey(recording, breakpoints) returns found {
+    stops_forward(recording.steps, found.hits, 0) == found.hits.positions
+      and stops_backward(recording.steps, found.hits, recording.last_position())
+        == found.hits.positions.reversed()
+  }
 
-  meets_later_hits(steps, hits, 0, 0)
-  meets_earlier_hits(steps, hits, steps.size - 1, hits.positions.size)
+  if survey(recording, breakpoints) returns found {
+    meets_later_hits(recording.steps, found.hits, 0, 0)
+    meets_earlier_hits(
+      recording.steps,
+      found.hits,
+      recording.last_position(),
+      found.hits.positions.size,
+    )
+  }
 }
 
 // From anywhere, running forward meets just the later hits. `passed` counts the others.
