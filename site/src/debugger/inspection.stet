@@ -105,7 +105,7 @@ pub fn lists_in_reach(recording: Recording, position: Int, frames: [Frame]) -> L
   names.map((list, known) => KnownList { list, names: known })
 }
 
-// The first `limit` slots of a list, including one that the current step adds.
+// The first `limit` slots of a list.
 pub fn slots(recording: Recording, position: Int, list: Int, limit: Int) -> List<Holder> {
   require 0 <= position < recording.steps.size
   claim every index in 0..result.size {
@@ -113,12 +113,19 @@ pub fn slots(recording: Recording, position: Int, list: Int, limit: Int) -> List
       == recording.ledger.origin(:slot(list, index), recording.steps[position].moment)
   }
 
-  size =
-    max(memory_at(recording, position).size(list), memory_after(recording, position).size(list))
+  size = memory_at(recording, position).size(list)
   List.filled_by(
     min(size, limit),
     index => holder(recording, position, :slot(list, index), "{index}"),
   )
+}
+
+// The slot that the current step adds to a list. It has no origin yet, even if a value was once
+// popped from the same place.
+pub fn pushed_slot(recording: Recording, position: Int, list: Int) -> Holder? {
+  (size, after) = (memory_at(recording, position).size(list), memory_after(recording, position))
+  if after.size(list) <= size { return none }
+  Holder { name: "{size}", origin: none, upcoming: after.origin(:slot(list, size)) }
 }
 
 // The frame that a name on this line refers to. In a recursion, that's the innermost call.

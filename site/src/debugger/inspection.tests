@@ -10,6 +10,12 @@ fn described(recording: Recording, holders: [Holder]) -> Text {
     .join(" ")
 }
 
+fn first_list(recording: Recording, position: Int) -> Text {
+  var holders = slots(recording, position, 0, 9)
+  if pushed_slot(recording, position, 0) is some(slot) { holders.push(slot) }
+  described(recording, holders)
+}
+
 test "each frame has its own variables and line" {
   recording = recorded("def f(n); m = n * 2; if n > 1; f(n - 1); end; end; n = 9; f(2)")
   frames = stack(recording, 6)
@@ -19,8 +25,13 @@ test "each frame has its own variables and line" {
 
 test "a list has the slots that it had at the time" {
   recording = recorded("a = [1]; push(a, 2); a[0] = 3; pop(a)")
-  expect [2, 3, 4, 5].map(position => described(recording, slots(recording, position, 0, 9)))
+  expect [2, 3, 4, 5].map(position => first_list(recording, position))
     == ["0=1 1=>2", "0=1>3 1=2", "0=3 1=2", "0=3"]
+}
+
+test "a popped value doesn't show in the slot that's about to be pushed" {
+  recording = recorded("a = [1, 2]; pop(a); push(a, 3)")
+  expect first_list(recording, 3) == "0=1 1=>3"
 }
 
 test "a list is found once under all its names, even if it holds itself" {

@@ -41,6 +41,9 @@ view ListView(known: KnownList) {
       if memory.size(known.list) > @limit {
         <li class="more"><button class="small" on.click={@limit *= 4}>"Show more"</button></li>
       }
+      if inspection.pushed_slot(workspace.recording, session.position, known.list) is some(slot) {
+        <HolderView holder={slot} placing={:above}/>
+      }
       <li class="length"><Chip write={length} label="len" placing={:above}/></li>
     </ol>
   </div>
