@@ -49,7 +49,6 @@ pub proof fn meets_later_hits(steps: [Step], hits: Hits, from: Int, passed: Int)
   decreases hits.positions.size - passed
 
   if passed < hits.positions.size {
-    prove destination(steps, hits, from, :forward, :run) == hits.positions[passed]
     meets_later_hits(steps, hits, hits.positions[passed], passed + 1)
   }
 }
@@ -63,7 +62,6 @@ pub proof fn meets_earlier_hits(steps: [Step], hits: Hits, from: Int, earlier: I
   decreases earlier
 
   if earlier > 0 {
-    prove destination(steps, hits, from, :backward, :run) == hits.positions[earlier - 1]
     meets_earlier_hits(steps, hits, hits.positions[earlier - 1], earlier - 1)
   }
 }
