@@ -22,9 +22,9 @@ task follow_window {
 }
 
 const columns = [
-  Pane { label: "Program", least: 300 },
+  Pane { label: "Program", least: 390 },
   Pane { label: "This step and output", least: 280 },
-  Pane { label: "Memory", size: 390, least: 240 },
+  Pane { label: "Memory", least: 240 },
 ]
 
 const step_rows = [Pane { label: "Output", size: 116 }, Pane { label: "This step" }]

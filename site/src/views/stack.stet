@@ -4,7 +4,7 @@ import ./chips { HolderView }
 
 pub view StackPanel() {
   <section class="panel" aria-label="Call stack">
-    <header><h2>"Call stack"</h2><small>"Click a value to see where it came from"</small></header>
+    <header><h2>"Call stack"</h2><small>"Click a value for its origin"</small></header>
     <ol class="panel-body frames" id="frames">
       for frame in session.frames {
         is_running = frame.call == session.step.call
