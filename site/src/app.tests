@@ -83,3 +83,9 @@ test "random clicking and typing never breaks the page" {
   set_time_limit(120s)
   open_tab(each("/#twins", "/#search")).run_random_steps(60)
 }
+
+test "a line of output appears only once its step has run" {
+  tab = open_tab("/#backup")
+  tab.click("Back into")
+  expect current_line(tab) == "12" and shown(tab, ".printed") == "Before:[72,85,58]"
+}

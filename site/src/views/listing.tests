@@ -20,3 +20,10 @@ test "each input is shown beside the line that made it" {
   expect shown(tab, ".listing li:has(.chip) .gutter") == "9 15"
   expect shown(tab, ".listing .chip") == "sum55 prices[2]200"
 }
+
+test "in a recursion, a name in the program means the innermost call's variable" {
+  tab = open_tab("/#stairs")
+  for button in ["Breakpoint on line 4", "Run back"] { tab.click(button) }
+  tab.click(css(".listing li:nth-child(4) .variable"))
+  expect current_line(tab) == "7" and shown(tab, ".running h3") == "ways(3)"
+}

@@ -41,3 +41,13 @@ test "a step that's come to by stepping explains all that it does" {
   for button in ["Step into", "Step out"] { tab.click(button) }
   expect shown(tab, ".returned") == "Backfromdiscounted(200,25)with200"
 }
+
+test "a write to a slot shows what chose the slot, and each value names its line" {
+  tab = open_tab("/#backup")
+  tab.click(css(".known-list [aria-label='1: 85']"))
+  expect tab.attribute(css(".formula button:first-child"), "data-tip") == "Made on line 7"
+  expect tab.attribute(css(".readings [aria-label='i: 1']"), "data-tip") == "Made on line 2"
+  tab.visit("/#bill")
+  tab.click("2: 200")
+  expect shown(tab, ".readings button") == "basketlist1"
+}

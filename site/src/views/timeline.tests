@@ -30,3 +30,13 @@ test "dragging along the timeline goes to the step under the pointer" {
   tab.press("right")
   expect shown(tab, "#position b") == "4"
 }
+
+test "the playhead stands at the current step" {
+  tab = open_tab("/")
+  tab.set_reduced_motion(true)
+  tab.type("Timeline", "5")
+  (whole, future) = (tab.bounding_box(css(".bars")), tab.bounding_box(css(".future")))
+
+  // The playhead is two pixels wide.
+  expect (future.x + 1.0 - whole.x - whole.width * 5.0 / 17.0).abs() < 1.0
+}
