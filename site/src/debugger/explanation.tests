@@ -31,3 +31,44 @@ test "every chain leads back in time, and every write is made by its own step" {
     expect recording.steps[write.step].moment <= id < recording.steps[write.step + 1].moment
   }
 }
+
+// All that can be reached by clicking on from a write, as in "b@2(a@1) c@3".
+fn chain(recording: Recording, write: Int) -> Text {
+  var links = List<Text>()
+  for input in explain(recording, recording.ledger.writes[write].step, write).inputs {
+    (link, rest) = (described(recording, [input]), chain(recording, input.write))
+    links.push(if rest.is_empty() { link } else { "{link}({rest})" })
+  }
+
+  links.join(" ")
+}
+
+fn last_chain(source: Str) -> Text {
+  recording = recorded(source)
+  chain(recording, recording.ledger.writes.size - 1)
+}
+
+test "a chain goes on through copy, push and pop" {
+  expect last_chain("a = 1; xs = [0, a]; ys = copy(xs); z = ys[1]") == "ys[1]@3(xs[1]@2(a@1))"
+  expect last_chain("a = 1; xs = [0]; push(xs, a); z = pop(xs)") == "xs[1]@3(a@1)"
+  expect last_chain("xs = []; push(xs, 1); pop(xs); z = len(xs)")
+    == "len(xs)@3(len(xs)@2(len(xs)@1))"
+}
+
+test "a chain goes on through the variable of a loop" {
+  expect last_chain("a = 1; xs = [0, a]; for x in xs; end; z = x") == "x@3(xs[1]@2(a@1))"
+  expect last_chain("a = 1; b = 3; for i in a to b; end; z = i") == "i@3(i@3(i@3(a@1)))"
+  expect last_chain("a = 2; for i in 1 to 3; z = i; i = i * a; end; z = z")
+    == "z@3(i@2(i@4(i@2 a@1)))"
+}
+
+test "a chain goes on through a call, and through a list in a list" {
+  expect last_chain("def f(n); return -n; end; a = 1; z = f(a) + a") == "f(1)@2(n@5(a@4)) a@4"
+  expect last_chain("a = 1; g = [[0], [0]]; row = g[1]; row[0] = a; z = copy(g)[1][0]")
+    == "copy(g)[1][0]@4(a@1)"
+}
+
+test "the side of an `and` or an `or` that wasn't run feeds nothing" {
+  expect last_chain("a = true; b = false; z = a or b") == "a@1"
+  expect last_chain("a = true; b = false; z = a and not (b)") == "a@1 b@2"
+}
