@@ -67,7 +67,7 @@ const grammar: List<Rule> = [
   Rule {
     letter: 'Y',
     last: [
-      "n = p(A)", "n = N + T", "t = L == L", "n = only_in_main", "if N; end", "pop([])",
+      "n = p(A)", "n = N + (T)", "t = L == L", "n = only_in_main", "if N; end", "pop([])",
       "n = N / (m - m)",
     ],
   },
