@@ -1,9 +1,10 @@
 // Compares the recordings of random programs with the plain model's runs.
 import ../cases/cases
 import ../debugger/explanation { explain }
+import ../debugger/inspection { Holder, lists_in_reach, memory_at, slots, stack }
 import ../history/recording { Recording }
 import ../running/statements { recorded }
-import ./plain { Made, Stamp, plain_run }
+import ./plain { Made, Pause, PlainFrame, PlainList, Stamp, plain_run }
 import ./programs { random_program }
 
 fn stamp_of(recording: Recording, id: Int) -> Stamp {
@@ -33,4 +34,68 @@ test "each write has the model's step, cell, value and inputs" (seed: Int) {
   compare_writes(random_program(seed))
 }
 
-test "the cases agree with the model" { compare_writes(cases.all[each(0..cases.all.size)].source) }
+fn held(recording: Recording, holders: [Holder]) -> Map<Text, Stamp> {
+  var stamps = Map<Text, Stamp>()
+  for holder in holders {
+    if holder.origin is some(id) { stamps[holder.name] = stamp_of(recording, id) }
+  }
+
+  stamps
+}
+
+fn shown_frames(recording: Recording, position: Int) -> List<PlainFrame> {
+  stack(recording, position).map(frame => PlainFrame {
+    call: frame.call,
+    line: frame.line,
+    variables: held(recording, frame.variables),
+  })
+}
+
+fn shown_lists(recording: Recording, position: Int) -> Map<Int, PlainList> {
+  var lists = Map<Int, PlainList>()
+  for known in lists_in_reach(recording, position, stack(recording, position)) {
+    length = memory_at(recording, position).origin(:length(known.list)) else panic("no length")
+    lists[known.list] = PlainList {
+      slots: held(recording, slots(recording, position, known.list, Int.max_value())).values(),
+      length: stamp_of(recording, length),
+    }
+  }
+
+  lists
+}
+
+fn add_reachable(edit found: Map<Int, PlainList>, pause: Pause, stamps: [Stamp]) {
+  for stamp in stamps {
+    if stamp.value is :list(list) and not found.has(list) {
+      found[list] = pause.lists[list]
+      add_reachable(edit found, pause, pause.lists[list].slots)
+    }
+  }
+}
+
+fn compare_steps(source: Str) {
+  (recording, model) = (recorded(source), plain_run(source))
+  expect recording.steps.map(step => step.kind) == model.pauses.map(pause => pause.kind)
+  for position, pause in model.pauses {
+    expect shown_frames(recording, position) == pause.frames.reversed()
+    expect recording.steps[position].depth == pause.frames.size - 1
+    expect recording.output.count(line => line.step < position) == pause.lines_printed
+
+    var reachable = Map<Int, PlainList>()
+    for frame in pause.frames {
+      add_reachable(edit reachable, pause, frame.variables.values())
+    }
+
+    expect shown_lists(recording, position) == reachable
+  }
+}
+
+test "each step shows the model's frames and lists, with the same origins" (seed: Int) {
+  compare_steps(random_program(seed))
+}
+
+test "the cases agree with the model" {
+  source = cases.all[each(0..cases.all.size)].source
+  compare_writes(source)
+  compare_steps(source)
+}

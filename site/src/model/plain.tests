@@ -7,6 +7,9 @@ import ../language/parser { parse }
 import ../language/syntax { Expression, Function, Operator, Statement }
 import ../language/values { Value }
 
+// No test's program comes near this. It ends the run of one that `stet test --for` has damaged.
+const max_pauses = 1000
+
 // A write, known by when and where it was made.
 pub data Stamp { step: Int, cell: Cell, value: Value }
 
@@ -73,6 +76,7 @@ fn PlainRun.decide(edit self, test: Worked) -> Bool {
 }
 
 fn PlainRun.block(edit self, block: [Statement]) -> Exit fails Crash {
+  if @pauses.size > max_pauses { fail Crash {} }
   for statement in block {
     @pause(:line, statement.line)
     exit = @statement(statement)
