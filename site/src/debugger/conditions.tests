@@ -1,0 +1,53 @@
+import ../language/syntax { Operator }
+import ../model/programs { random_program }
+import ../running/statements { recorded }
+import ./breakpoints { Breakpoint, Tally, survey }
+
+test "an `and` or an `or` that's settled by its left side leaves its right side alone" {
+  recording = recorded("xs = [1, 10]; for i in 0 to 2; print(i); end")
+  (condition, hits) = each(("i >= len(xs) or xs[i] > 9", 2), ("i < len(xs) and xs[i] > 9", 1))
+  expect survey(recording, [Breakpoint { line: 3, condition }]).tallies[3]
+    == Tally { visits: 3, hits }
+}
+
+const operands: List<Text> = [
+  "0", "n", "-n", "big", "-big - 1", "t", "(not t)", "xs", "xs[1][0]", "xs[n]", "n[0]", "len(xs)",
+  "len(n)", "unset",
+]
+
+test "a condition gets the answer or the complaint that an `if` would" {
+  (left, right) = (operands[each(0..operands.size)], operands[each(0..operands.size)])
+  for operator in Operator.all {
+    joined = "({left}) {operator.symbol} ({right})"
+    for condition in [joined, "({joined}) > 0"] {
+      recording = recorded(
+        "n = 2; big = {Int.max_value()}; t = true; xs = [n, [-1]]; if {condition}; print(); end"
+      )
+      tally = survey(recording, [Breakpoint { line: 5, condition }]).tallies[5]
+      expect tally.hits == recording.output.size
+      expect tally.complaint == recording.problem?.message
+    }
+  }
+}
+
+// Whether it neither makes a list nor calls anything but `len`.
+fn is_allowed(condition: Str) -> Bool {
+  not ["f(", "h(", "copy(", " [", "([", "-["].any(sign => " {condition}".contains(sign))
+}
+
+test "a breakpoint with its own `if`'s condition is hit just when that's taken" (seed: Int) {
+  source = random_program(seed)
+  var breakpoints = List<Breakpoint>()
+  for index, text in source.replace("; ", "\n").lines() {
+    if text.strip_prefix("if ") is some(condition) and is_allowed(condition) {
+      breakpoints.push(Breakpoint { line: index + 1, condition })
+    }
+  }
+
+  recording = recorded(source)
+  taken = recording.ledger.writes
+    .filter(write => write.cell == :decision and write.value == :truth(true))
+    .map(write => write.step)
+    .filter(step => breakpoints.any(breakpoint => breakpoint.line == recording.steps[step].line))
+  expect survey(recording, breakpoints).hits.positions == taken
+}
