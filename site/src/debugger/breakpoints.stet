@@ -3,6 +3,7 @@ import json { Json }
 import ../history/ledger { Ledger }
 import ../history/recording { Recording }
 import ../history/steps { Step }
+import ../running/meaning { value_of }
 import ../running/memory { Memory }
 import ./conditions { Condition, evaluate }
 import ./travel { Hits }
@@ -35,7 +36,13 @@ pub fn survey(recording: Recording, breakpoints: [Breakpoint]) -> Survey {
     if always_stops(recording.steps[position], breakpoints) { result.hits.positions.has(position) }
   }
 
-  by_line = Map.of(breakpoints, breakpoint => (breakpoint.line, Condition(breakpoint.condition)))
+  // A step is a hit exactly when it begins a line whose breakpoint's condition is true just then.
+  claim every position in 0..recording.steps.size {
+    result.hits.positions.has(position)
+      == should_stop(recording.steps[position], recording.ledger, breakpoints)
+  }
+
+  by_line = conditions_by_line(breakpoints)
   verdicts = recording.steps.map(step => judge(step, recording.ledger, by_line))
   Survey {
     hits: Hits(verdicts.map(verdict => verdict == :hit)),
@@ -51,9 +58,40 @@ spec fn always_stops(step: Step, breakpoints: [Breakpoint]) -> Bool {
     )
 }
 
+// The page gives a line one breakpoint at most. If it were given several, the last would count.
+spec fn should_stop(step: Step, ledger: Ledger, breakpoints: [Breakpoint]) -> Bool {
+  step.kind == :line
+    and breakpoints.last_where(breakpoint => breakpoint.line == step.line) is some(breakpoint)
+    and is_met(Condition(breakpoint.condition), step, ledger)
+}
+
+spec fn is_met(condition: Condition, step: Step, ledger: Ledger) -> Bool {
+  match condition {
+    :always => true
+    :invalid(_) => false
+    :test(expression) => {
+      value_of(expression, Memory { ledger, moment: step.moment }, step.call) is some(:truth(true))
+    }
+  }
+}
+
+fn conditions_by_line(breakpoints: [Breakpoint]) -> Map<Int, Condition> {
+  claim every line: Int {
+    match breakpoints.last_where(breakpoint => breakpoint.line == line) {
+      some(breakpoint) => result.get(line) == Condition(breakpoint.condition)
+      none => not result.has(line)
+    }
+  }
+
+  Map.of(breakpoints, breakpoint => (breakpoint.line, Condition(breakpoint.condition)))
+}
+
 fn judge(step: Step, ledger: Ledger, by_line: Map<Int, Condition>) -> Verdict {
   claim if result == :hit { step.kind == :line and by_line.has(step.line) }
   claim if step.kind == :line and by_line.get(step.line) is some(:always) { result == :hit }
+  claim if step.kind == :line and by_line.get(step.line) is some(condition) {
+    (result == :hit) == is_met(condition, step, ledger)
+  }
 
   if step.kind != :line { return :no_breakpoint }
   match by_line.get(step.line) else return :no_breakpoint {

@@ -3,6 +3,7 @@
 import ../history/writes { Problem }
 import ../language/line_reader { LineReader }
 import ../language/syntax { Expression }
+import ../running/meaning { value_of }
 import ../running/memory { Memory }
 import ../running/operators { Traced, literal }
 
@@ -23,6 +24,9 @@ fn read_expression(text: Str) -> Expression {
 }
 
 pub fn evaluate(expression: Expression, memory: Memory, call: Int) -> Traced fails Problem {
+  claim if succeeds { value_of(expression, memory, call) == result.value }
+  claim if fails { value_of(expression, memory, call) is none }
+
   match expression {
     :number(number) => literal(:number(number))
     :truth(is_true) => literal(:truth(is_true))
