@@ -3,6 +3,7 @@ import ../history/writes { Problem }
 import ../language/syntax { Builtin, Expression, Function }
 import ./lists
 import ./machine { Machine }
+import ./meaning { only_reads, value_of }
 import ./operators { Traced, literal }
 import ./statements
 
@@ -12,6 +13,15 @@ const max_call_depth = 200
 pub fn evaluate(edit machine: Machine, expression: Expression, name: Str = "list") -> Traced
     fails Problem | TooDeep {
   max_depth 550
+
+  // Whatever could be a condition gets the answer that a condition would, unless the run is cut
+  // off.
+  spec expected = old value_of(expression, machine.memory(), machine.call)
+  claim if only_reads(expression) and succeeds { expected == result.value }
+  claim if only_reads(expression) and fails Problem(_) { expected is none or machine.is_spent() }
+  claim if only_reads(expression) {
+    identical(machine.recorder, old machine.recorder) and machine.call == old machine.call
+  }
 
   machine.spend(1)
   match expression {
@@ -50,8 +60,29 @@ pub fn call(
   arguments: [Expression],
   name: Str = "list",
 ) -> Traced? fails Problem | TooDeep {
+  spec whole = Expression.call(function_name, arguments)
+  spec expected = old value_of(whole, machine.memory(), machine.call)
+  claim if only_reads(whole) and succeeds { result is some(length) and expected == length.value }
+  claim if only_reads(whole) and fails Problem(_) { expected is none or machine.is_spent() }
+  claim if only_reads(whole) {
+    identical(machine.recorder, old machine.recorder) and machine.call == old machine.call
+  }
+
   var values = List<Traced>()
-  for argument in arguments { values.push(evaluate(edit machine, argument)) }
+  for index, argument in arguments {
+    invariant values.size == index
+    invariant if only_reads(whole) {
+      identical(machine.recorder, old machine.recorder) and machine.call == old machine.call
+    }
+
+    invariant if only_reads(whole) and index > 0 {
+      value_of(arguments[0], machine.memory(), machine.call) == values[0].value
+    }
+
+    values.push(evaluate(edit machine, argument))
+  }
+
+  prove if only_reads(whole) { Builtin.named(function_name) == Builtin.length }
   if Builtin.named(function_name) is some(builtin) {
     return lists.call_builtin(edit machine, builtin, values, name)
   }

@@ -35,9 +35,11 @@ pub fn Machine.begin_step(edit self, line: Int, is_resuming: Bool = false) {
   @recorder.add_step(line, @call, is_resuming: is_resuming)
 }
 
+pub fn Machine.is_spent(self) -> Bool { @effort > max_effort }
+
 pub fn Machine.spend(edit self, effort: Int) {
   @effort += effort
-  if @effort > max_effort {
+  if @is_spent() {
     fail Problem {
       message: "The program made more values than can be remembered. Does a loop never end?",
     }

@@ -5,6 +5,17 @@ import ../language/syntax { Expression, Operator }
 import ../language/values { Value }
 import ./memory { Memory }
 
+// Whether it makes no list and calls nothing but `len`, which is what a condition may do.
+pub spec fn only_reads(expression: Expression) -> Bool {
+  match expression {
+    :number(_) | :truth(_) | :variable(_) => true
+    :group(inner) | :negative(inner) | :opposite(inner) => only_reads(inner)
+    :binary(_, left, right) | :slot(left, right) => only_reads(left) and only_reads(right)
+    :call("len", [list]) => only_reads(list)
+    :call(_, _) | :list(_) => false
+  }
+}
+
 // Returns none if it can't be worked out, or comes to a new list or to any call but `len`.
 pub spec fn value_of(expression: Expression, memory: Memory, call: Int) -> Value? {
   match expression {
