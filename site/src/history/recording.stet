@@ -24,6 +24,28 @@ pub type Recording {
   pub readonly problem: Problem?,
 }
   claim @steps.size >= 2 and @steps[0].kind == :start and @steps[@steps.size - 1].kind == :finish
+  // Time begins before the first write, never goes back, and ends after the last.
+  claim are_in_order(@steps) and @steps[@steps.size - 1].moment == @ledger.writes.size
+  // A write's step is the one during which it was made.
+  claim every id, write in @ledger.writes {
+    0 <= write.step < @steps.size - 1
+      and @steps[write.step].moment <= id < @steps[write.step + 1].moment
+  }
+  // The page finds what's been printed so far by a binary search.
+  claim is_printed_in_order(@output, @steps.size - 2)
+
+spec fn are_in_order(steps: [Step]) -> Bool {
+  steps.first()?.moment == 0 and every later in 0..steps.size {
+    every earlier in 0..later { steps[earlier].moment <= steps[later].moment }
+  }
+}
+
+spec fn is_printed_in_order(output: [OutputLine], last_step: Int) -> Bool {
+  every later in 0..output.size {
+    0 <= output[later].step <= last_step
+      and every earlier in 0..later { output[earlier].step <= output[later].step }
+  }
+}
 
 pub fn Recording.last_position(self) -> Int { @steps.size - 1 }
 
@@ -40,6 +62,13 @@ pub type Recorder {
   claim every write in @ledger.writes {
     if write.cell is :variable(call, _) { call < @calls.size }
   }
+  claim are_in_order(@steps) and @steps[@steps.size - 1].moment <= @ledger.writes.size
+  claim every id, write in @ledger.writes {
+    0 <= write.step < @steps.size
+      and @steps[write.step].moment <= id
+      and (write.step == @steps.size - 1 or id < @steps[write.step + 1].moment)
+  }
+  claim is_printed_in_order(@output, @steps.size - 1)
 
 pub fn Recorder.new() -> Recorder {
   start = Step { kind: :start, line: 0, call: 0, depth: 0, moment: 0 }
@@ -68,6 +97,7 @@ pub fn Recorder.add_call(edit self, function: Str, title: Str) -> Int {
 }
 
 pub fn Recorder.add_write(edit self, take write: Write) {
+  proved require write.step == @position()
   claim @ledger.writes == old @ledger.writes + [write]
 
   if write.cell is :variable(call, name) and not @calls[call].names.has(name) {
