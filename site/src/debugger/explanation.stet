@@ -8,6 +8,24 @@ pub data Explanation { writes: List<Int> = [], inputs: List<Reading>, pickers: L
 
 // A step may make several writes. If one of them is being followed, only that one is explained.
 pub fn explain(recording: Recording, position: Int, followed: Int?) -> Explanation {
+  require 0 <= position < recording.steps.size
+
+  claim if position < recording.steps.size - 1 and followed is some(id) { result.writes == [id] }
+  claim if followed is none {
+    every id: Int {
+      result.writes.has(id) == is_main_write(recording, position, id)
+    }
+  }
+
+  // What lights up is all that was noted as feeding those writes, and nothing else.
+  claim if position < recording.steps.size - 1 {
+    every reading: Reading {
+      result.inputs.has(reading) == any id in result.writes {
+        recording.ledger.writes[id].working.terms.has(:reading(reading))
+      }
+    }
+  }
+
   if position == recording.last_position() {
     return Explanation { inputs: recording.problem?.clues else [] }
   }
@@ -26,7 +44,16 @@ pub fn explain(recording: Recording, position: Int, followed: Int?) -> Explanati
   }
 }
 
+spec fn is_main_write(recording: Recording, position: Int, id: Int) -> Bool {
+  recording.ledger.writes.get(id) is some(write)
+    and write.step == position
+    and not write.is_incidental
+}
+
 fn main_writes(recording: Recording, position: Int) -> List<Int> {
+  require 0 <= position < recording.steps.size - 1
+  claim every id: Int { result.has(id) == is_main_write(recording, position, id) }
+
   var writes = List<Int>()
   for write in memory_at(recording, position).moment..memory_after(recording, position).moment {
     if not recording.ledger.writes[write].is_incidental { writes.push(write) }

@@ -1,7 +1,7 @@
 // Everything that happened in one run of a program.
 import ./ledger { Ledger }
 import ./steps { Step }
-import ./writes { Problem, Write }
+import ./writes { Cell, Problem, Write }
 
 // A call's id is its position among the calls, and the main program is call 0. `title` shows the
 // arguments, as in "fib(3)". `names` are its variables, in the order that they appeared.
@@ -49,7 +49,35 @@ spec fn is_printed_in_order(output: [OutputLine], last_step: Int) -> Bool {
 
 pub fn Recording.last_position(self) -> Int { @steps.size - 1 }
 
-pub fn Recording.line_of(self, write: Int) -> Int { @steps[@ledger.writes[write].step].line }
+// Where a click on a write's value lands.
+pub fn Recording.position_of(self, write: Int) -> Int {
+  // It's the last position at which the write hasn't been made yet.
+  claim 0 <= result < @steps.size - 1
+  claim every position, step in @steps { (position <= result) == (step.moment <= write) }
+
+  @ledger.writes[write].step
+}
+
+pub fn Recording.line_of(self, write: Int) -> Int { @steps[@position_of(write)].line }
+
+// A click on what a variable or a slot holds goes back to a step that wrote to that very cell, and
+// no step since then has.
+pub proof fn a_click_finds_the_latest_writer(recording: Recording, position: Int, cell: Cell) {
+  require 0 <= position < recording.steps.size
+
+  spec origin = recording.ledger.origin(cell, recording.steps[position].moment)
+  claim if origin is some(id) {
+    recording.position_of(id) < position and any write in recording.ledger.writes {
+      write.cell == cell and write.step == recording.position_of(id)
+    }
+  }
+
+  claim every write in recording.ledger.writes {
+    if write.cell == cell and write.step < position {
+      origin is some(id) and write.step <= recording.position_of(id)
+    }
+  }
+}
 
 // A recording that's still being made.
 pub type Recorder {

@@ -44,11 +44,7 @@ pub fn go_to(target: Int) {
 
 // Travels to just before a write is made, when the values that feed it are still there to see.
 pub fn follow(write: Int) {
-  var next = Place {
-    ..@place,
-    position: workspace.recording.ledger.writes[write].step,
-    followed: write,
-  }
+  var next = Place { ..@place, position: workspace.recording.position_of(write), followed: write }
 
   next.trail.add(Hop { write, from: @position }, @followed)
   @chosen = next

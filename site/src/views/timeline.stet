@@ -21,7 +21,7 @@ pub view Timeline() {
     <svg class="marks" viewBox="0 0 100 10" preserveAspectRatio="none" aria-hidden="true">
       for x in @hit_marks { <path class="hit" d="M{x} 8.2v0.01"/> }
       for hop in session.trail.hops {
-        (from, to) = (x_of(hop.from), x_of(workspace.recording.ledger.writes[hop.write].step))
+        (from, to) = (x_of(hop.from), x_of(workspace.recording.position_of(hop.write)))
         <path
           class="hop"
           class.latest={session.followed == hop.write}
