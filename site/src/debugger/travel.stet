@@ -40,6 +40,11 @@ fn is_complete(stride: Stride, from: Step, step: Step) -> Bool {
   }
 }
 
+// Whether it's in a call that a line at this depth has made, or goes on with such a line.
+spec fn is_within_a_line(step: Step, depth: Int) -> Bool {
+  step.depth > depth or (step.depth == depth and step.kind == :resume)
+}
+
 // Returns the position where a stride ends. A hit or either end of the run cuts it short.
 pub fn destination(
   steps: [Step],
@@ -61,9 +66,30 @@ pub fn destination(
   // Running stops for nothing else.
   claim if stride == :run and 0 < result < steps.size - 1 { hits.positions.has(result) }
 
+  // Stepping into takes one step.
+  claim if stride == :into {
+    result == if direction == :forward { min(from + 1, steps.size - 1) } else { max(from - 1, 0) }
+  }
+
+  // Stepping over or out passes nothing but what it should, and doesn't stop at any of that.
+  spec depth = steps[from].depth
+  spec is_cut_short = result == 0 or result == steps.size - 1 or hits.positions.has(result)
+  claim every position in min(from, result) + 1..max(from, result) {
+    if stride == :over { is_within_a_line(steps[position], depth) }
+  }
+
+  claim every position in min(from, result) + 1..max(from, result) {
+    if stride == :out { steps[position].depth >= depth }
+  }
+
+  claim if stride == :over and not is_cut_short { not is_within_a_line(steps[result], depth) }
+  claim if stride == :out and not is_cut_short { steps[result].depth < depth }
+
   match direction {
     :forward => {
       for position in from + 1..steps.size {
+        invariant if stride == :into { position == from + 1 }
+
         if hits.has(position) or is_complete(stride, steps[from], steps[position]) {
           return position
         }
@@ -73,6 +99,8 @@ pub fn destination(
     }
     :backward => {
       for position in reverse 0..from {
+        invariant if stride == :into { position == from }
+
         if hits.has(position) or is_complete(stride, steps[from], steps[position]) {
           return position
         }
