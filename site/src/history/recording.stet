@@ -1,5 +1,6 @@
 // Everything that happened in one run of a program.
 import ./ledger { Ledger }
+import ./nesting { are_nested }
 import ./steps { Step }
 import ./writes { Cell, Problem, Write }
 
@@ -33,6 +34,8 @@ pub type Recording {
   }
   // The page finds what's been printed so far by a binary search.
   claim is_printed_in_order(@output, @steps.size - 2)
+  // Calls begin and end as a stack's do.
+  claim are_nested(@steps, @calls)
 
 spec fn are_in_order(steps: [Step]) -> Bool {
   steps.first()?.moment == 0 and every later in 0..steps.size {
@@ -79,11 +82,12 @@ pub proof fn a_click_finds_the_latest_writer(recording: Recording, position: Int
   }
 }
 
-// A recording that's still being made.
+// A recording that's still being made. `running` is the call that the next line belongs to.
 pub type Recorder {
   pub readonly ledger: Ledger,
   pub readonly steps: List<Step>,
   pub readonly calls: List<Call>,
+  pub readonly running: Int = 0,
   output: List<OutputLine>,
 }
   claim @steps.size >= 1 and @steps[0].kind == :start
@@ -97,6 +101,12 @@ pub type Recorder {
       and (write.step == @steps.size - 1 or id < @steps[write.step + 1].moment)
   }
   claim is_printed_in_order(@output, @steps.size - 1)
+  claim are_nested(@steps, @calls) and @steps[@steps.size - 1].kind != :finish
+  // The running call is the latest step's own, or one that it has just made.
+  claim @running == @steps[@steps.size - 1].call
+    or (@calls.get(@running) is some(call)
+      and call.calling_step == @steps.size - 1
+      and call.depth == @steps[@steps.size - 1].depth + 1)
 
 pub fn Recorder.new() -> Recorder {
   start = Step { kind: :start, line: 0, call: 0, depth: 0, moment: 0 }
@@ -105,12 +115,19 @@ pub fn Recorder.new() -> Recorder {
 
 pub fn Recorder.position(self) -> Int { @steps.size - 1 }
 
-pub fn Recorder.add_step(edit self, line: Int, call: Int, is_resuming: Bool = false) {
-  (depth, moment) = (@calls[call].depth, @ledger.writes.size)
-  @steps.push(Step { kind: if is_resuming { :resume } else { :line }, line, call, depth, moment })
+pub fn Recorder.begin_line(edit self, line: Int) {
+  (depth, moment) = (@calls[@running].depth, @ledger.writes.size)
+  @steps.push(Step { kind: :line, line, call: @running, depth, moment })
 }
 
-// Returns the id of a new call, which the latest step makes.
+// Ends the latest step's call, and goes on with the line that made it.
+pub fn Recorder.resume_caller(edit self) {
+  made_at = @calls[@steps[@position()].call].calling_step else panic("only a function returns")
+  @running = @steps[made_at].call
+  @steps.push(Step { ..@steps[made_at], kind: :resume, moment: @ledger.writes.size })
+}
+
+// Returns the id of a new call, which the latest step makes, and which is now running.
 pub fn Recorder.add_call(edit self, function: Str, title: Str) -> Int {
   claim result == old @calls.size and @calls.size == result + 1
 
@@ -121,7 +138,8 @@ pub fn Recorder.add_call(edit self, function: Str, title: Str) -> Int {
 
   depth = @steps[@position()].depth + 1
   @calls.push(Call { function, title, depth, calling_step: @position() })
-  @calls.size - 1
+  @running = @calls.size - 1
+  @running
 }
 
 pub fn Recorder.add_write(edit self, take write: Write) {
@@ -143,6 +161,6 @@ pub fn Recorder.add_output(edit self, take items: List<Printed>) {
 pub fn Recorder.finish(take self, take problem: Problem?) -> Recording {
   place = if problem is none { @steps[0] } else { @steps[@position()] }
   @steps.push(Step { ..place, kind: :finish, moment: @ledger.writes.size })
-  Recorder { ledger, steps, calls, output } = take self
+  Recorder { ledger, steps, calls, output, running: _ } = take self
   Recording { ledger, steps, calls, output, problem }
 }

@@ -16,18 +16,16 @@ pub fn evaluate(edit machine: Machine, expression: Expression, name: Str = "list
 
   // Whatever could be a condition gets the answer that a condition would, unless the run is cut
   // off.
-  spec expected = old value_of(expression, machine.memory(), machine.call)
+  spec expected = old value_of(expression, machine.memory(), machine.call())
   claim if only_reads(expression) and succeeds { expected == result.value }
   claim if only_reads(expression) and fails Problem(_) { expected is none or machine.is_spent() }
-  claim if only_reads(expression) {
-    identical(machine.recorder, old machine.recorder) and machine.call == old machine.call
-  }
+  claim if only_reads(expression) { identical(machine.recorder, old machine.recorder) }
 
   machine.spend(1)
   match expression {
     :number(number) => literal(:number(number))
     :truth(is_true) => literal(:truth(is_true))
-    :variable(variable) => machine.memory().variable(machine.call, variable)
+    :variable(variable) => machine.memory().variable(machine.call(), variable)
     :group(inner) => operators.group(evaluate(edit machine, inner))
     :negative(inner) => operators.negative(evaluate(edit machine, inner))
     :opposite(inner) => operators.opposite(evaluate(edit machine, inner))
@@ -61,22 +59,18 @@ pub fn call(
   name: Str = "list",
 ) -> Traced? fails Problem | TooDeep {
   spec whole = Expression.call(function_name, arguments)
-  spec expected = old value_of(whole, machine.memory(), machine.call)
+  spec expected = old value_of(whole, machine.memory(), machine.call())
   claim if only_reads(whole) and succeeds { result is some(length) and expected == length.value }
   claim if only_reads(whole) and fails Problem(_) { expected is none or machine.is_spent() }
-  claim if only_reads(whole) {
-    identical(machine.recorder, old machine.recorder) and machine.call == old machine.call
-  }
+  claim if only_reads(whole) { identical(machine.recorder, old machine.recorder) }
 
   var values = List<Traced>()
   for index, argument in arguments {
     invariant values.size == index
-    invariant if only_reads(whole) {
-      identical(machine.recorder, old machine.recorder) and machine.call == old machine.call
-    }
+    invariant if only_reads(whole) { identical(machine.recorder, old machine.recorder) }
 
     invariant if only_reads(whole) and index > 0 {
-      value_of(arguments[0], machine.memory(), machine.call) == values[0].value
+      value_of(arguments[0], machine.memory(), machine.call()) == values[0].value
     }
 
     values.push(evaluate(edit machine, argument))
@@ -94,23 +88,20 @@ pub fn call(
 
 fn call_function(edit machine: Machine, function: Function, arguments: [Traced]) -> Traced?
     fails Problem | TooDeep {
-  (caller, line) = (machine.call, machine.line)
-  if machine.recorder.calls[caller].depth >= max_call_depth {
+  if machine.recorder.calls[machine.call()].depth >= max_call_depth {
     fail Problem { message: "The calls are {max_call_depth} deep. Does a recursion never end?" }
   }
 
   title = "{function.name}({arguments.map(argument_text).join(", ")})"
   callee = machine.recorder.add_call(function.name, title)
-  machine.call = callee
 
   // These writes belong to the caller's step, so a parameter's origin is the line that passed it.
   for index, parameter in function.parameters { machine.assign(parameter, arguments[index]) }
   if statements.run_block(edit machine, function.body) != :returned {
-    machine.begin_step(function.last_line)
+    machine.begin_line(function.last_line)
   }
 
-  machine.call = caller
-  machine.begin_step(line, is_resuming: true)
+  machine.resume_caller()
   machine.memory().fetch(:returned(callee), title, [])
 }
 

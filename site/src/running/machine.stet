@@ -9,30 +9,33 @@ import ./operators { Traced }
 pub const max_steps = 20_000
 const max_effort = 500_000
 
-// `call` and `line` say what's running. `effort` grows with the time and memory that have been
-// used.
-pub data Machine {
-  program: read Program,
-  recorder: Recorder,
-  call: Int = 0,
-  line: Int = 0,
-  list_count: Int = 0,
-  effort: Int = 0,
-}
+// `effort` grows with the time and memory that have been used.
+pub data Machine { program: read Program, recorder: Recorder, list_count: Int = 0, effort: Int = 0 }
 
 pub fn Machine.memory(self) -> Memory {
   Memory { ledger: @recorder.ledger, moment: @recorder.ledger.writes.size }
 }
 
-pub fn Machine.begin_step(edit self, line: Int, is_resuming: Bool = false) {
+pub fn Machine.call(self) -> Int { @recorder.running }
+
+pub fn Machine.line(self) -> Int { @recorder.steps[@recorder.position()].line }
+
+pub fn Machine.begin_line(edit self, line: Int) {
+  @need_room_for_step()
+  @recorder.begin_line(line)
+}
+
+pub fn Machine.resume_caller(edit self) {
+  @need_room_for_step()
+  @recorder.resume_caller()
+}
+
+fn Machine.need_room_for_step(self) {
   if @recorder.position() >= max_steps {
     fail Problem {
       message: "The program was stopped after {max_steps.with_commas()} steps. Does a loop never end?",
     }
   }
-
-  @line = line
-  @recorder.add_step(line, @call, is_resuming: is_resuming)
 }
 
 pub fn Machine.is_spent(self) -> Bool { @effort > max_effort }
@@ -69,5 +72,5 @@ pub fn Machine.write(
 }
 
 pub fn Machine.assign(edit self, name: Str, take traced: Traced) {
-  @write(:variable(@call, name), name, traced)
+  @write(:variable(@call(), name), name, traced)
 }

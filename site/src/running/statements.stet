@@ -39,7 +39,7 @@ pub fn run_block(edit machine: Machine, block: [Statement]) -> Flow fails Proble
 }
 
 fn run_statement(edit machine: Machine, statement: Statement) -> Flow fails Problem | TooDeep {
-  machine.begin_step(statement.line)
+  machine.begin_line(statement.line)
   match statement.command {
     :assign(name, value) => machine.assign(name, evaluate(edit machine, value, name: name))
     :store(list, index, value) => {
@@ -92,13 +92,13 @@ fn run_loop(
   body: [Statement],
   begin_round: fn(edit Machine, Int) -> Bool fails Problem | TooDeep,
 ) -> Flow fails Problem | TooDeep {
-  line = machine.line
+  line = machine.line()
   var round = 0
   while begin_round(edit machine, round) {
     flow = run_block(edit machine, body)
     if flow == :returned { return flow }
     if flow == :left_loop { break }
-    machine.begin_step(line)
+    machine.begin_line(line)
     round += 1
   }
 
@@ -109,7 +109,7 @@ fn count(edit machine: Machine, name: Str, first: Traced, last: Traced, round: I
   next = if round == 0 {
     first
   } else {
-    combine(:plus, machine.memory().variable(machine.call, name), literal(:number(1)))
+    combine(:plus, machine.memory().variable(machine.call(), name), literal(:number(1)))
   }
 
   goes_on = decide(edit machine, combine(:at_most, next, last))
@@ -131,8 +131,8 @@ fn decide(edit machine: Machine, take condition: Traced) -> Bool {
 }
 
 fn give_back(edit machine: Machine, take answer: Traced) {
-  title = copy machine.recorder.calls[machine.call].title
-  machine.write(:returned(machine.call), title, answer)
+  title = copy machine.recorder.calls[machine.call()].title
+  machine.write(:returned(machine.call()), title, answer)
 }
 
 // Every value is worked out first, so that they're all printed by the same step.
