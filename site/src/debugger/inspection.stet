@@ -3,6 +3,7 @@
 import ../history/recording { Recording }
 import ../history/writes { Cell }
 import ../language/syntax { Program }
+import ../running/meaning { held_by }
 import ../running/memory { Memory }
 
 const max_names = 5
@@ -49,8 +50,20 @@ pub fn stack(recording: Recording, position: Int) -> List<Frame> {
     }
   }
 
+  // No variable that has a value is left out.
+  claim every frame in result {
+    lists_every_variable(recording, position, frame.call, frame.variables)
+  }
+
+  // Nor is any call, from the running one to the main program.
+  claim is_chain_of_callers(recording, position, result) and result.last()?.call == 0
+
   var frames = List<Frame>(), paused_at: Int? = position
   while paused_at is some(at) {
+    invariant is_chain_of_callers(recording, position, frames)
+    invariant paused_at == pause_of(recording, position, frames, frames.size)
+    invariant if paused_at is none { frames.last()?.call == 0 }
+
     step = recording.steps[at]
     call = recording.calls[step.call]
     frames.push(Frame {
@@ -67,12 +80,42 @@ pub fn stack(recording: Recording, position: Int) -> List<Frame> {
   frames
 }
 
+spec fn is_chain_of_callers(recording: Recording, position: Int, frames: [Frame]) -> Bool {
+  every index, frame in frames {
+    pause_of(recording, position, frames, index) is some(at)
+      and recording.steps.get(at) is some(step)
+      and (frame.call, frame.line) == (step.call, step.line)
+  }
+}
+
+// The first frame is paused at `position`, and each other at the step that made the one before it.
+spec fn pause_of(recording: Recording, position: Int, frames: [Frame], index: Int) -> Int? {
+  if index == 0 { return position }
+  inner = try frames.get(index - 1)
+  recording.calls.get(inner.call)?.calling_step
+}
+
+spec fn lists_every_variable(
+  recording: Recording,
+  position: Int,
+  call: Int,
+  listed: [Holder],
+) -> Bool {
+  every write in recording.ledger.writes {
+    if write.cell is :variable(owner, name) and owner == call and write.step < position {
+      any variable in listed { variable.name == name }
+    }
+  }
+}
+
 fn variables(recording: Recording, position: Int, call: Int) -> List<Holder> {
   require 0 <= position < recording.steps.size
   claim every variable in result {
     variable.origin
       == recording.ledger.origin(:variable(call, variable.name), recording.steps[position].moment)
   }
+
+  claim lists_every_variable(recording, position, call, result)
 
   recording.calls[call].names
     .map(name => holder(recording, position, :variable(call, name), name))
@@ -112,6 +155,9 @@ pub fn slots(recording: Recording, position: Int, list: Int, limit: Int) -> List
     result[index].origin
       == recording.ledger.origin(:slot(list, index), recording.steps[position].moment)
   }
+
+  claim held_by(:length(list), memory_at(recording, position)) is some(:number(length))
+    and result.size == min(length, limit)
 
   size = memory_at(recording, position).size(list)
   List.filled_by(

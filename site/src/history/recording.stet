@@ -36,6 +36,7 @@ pub type Recording {
   claim is_printed_in_order(@output, @steps.size - 2)
   // Calls begin and end as a stack's do.
   claim are_nested(@steps, @calls)
+  claim are_all_named(@ledger.writes, @calls)
 
 spec fn are_in_order(steps: [Step]) -> Bool {
   steps.first()?.moment == 0 and every later in 0..steps.size {
@@ -47,6 +48,15 @@ spec fn is_printed_in_order(output: [OutputLine], last_step: Int) -> Bool {
   every later in 0..output.size {
     0 <= output[later].step <= last_step
       and every earlier in 0..later { output[earlier].step <= output[later].step }
+  }
+}
+
+// Each variable that's been written is among its call's names.
+spec fn are_all_named(writes: [Write], calls: [Call]) -> Bool {
+  every write in writes {
+    if write.cell is :variable(call, name) {
+      0 <= call < calls.size and calls[call].names.has(name)
+    }
   }
 }
 
@@ -91,9 +101,7 @@ pub type Recorder {
   output: List<OutputLine>,
 }
   claim @steps.size >= 1 and @steps[0].kind == :start
-  claim every write in @ledger.writes {
-    if write.cell is :variable(call, _) { call < @calls.size }
-  }
+  claim are_all_named(@ledger.writes, @calls)
   claim are_in_order(@steps) and @steps[@steps.size - 1].moment <= @ledger.writes.size
   claim every id, write in @ledger.writes {
     0 <= write.step < @steps.size
