@@ -24,6 +24,20 @@ test "a crash is fed by its clues" {
   expect described(recording, explain(recording, 4, none).inputs) == "b@2"
 }
 
+test "each kind of crash has the clues that a chain would start from" {
+  (line, clues) = each(
+    ("z = xs[i]", "i@2 len(xs)@1"),
+    ("xs[i] = big", "i@2 len(xs)@1"),
+    ("pop(xs)", "len(xs)@1"),
+    ("z = big + i", "big@3 i@2"),
+    ("z = -(-big - i)", "big@3 i@2"),
+    ("z = i + xs", "xs@1"),
+    ("z = xs == i", "xs@1"),
+  )
+  recording = recorded("xs = []; i = 1; big = {Int.max_value()}; {line}")
+  expect described(recording, explain(recording, 5, none).inputs) == clues
+}
+
 test "every chain leads back in time, and every write is made by its own step" {
   recording = recorded(cases.all[each(0..cases.all.size)].source)
   for id, write in recording.ledger.writes {

@@ -1,3 +1,4 @@
+import ../language/parser { parse }
 import ../running/statements { recorded }
 
 fn described(recording: Recording, holders: [Holder]) -> Text {
@@ -39,6 +40,13 @@ test "a list is found once under all its names, even if it holds itself" {
   end = recording.last_position()
   expect lists_in_reach(recording, end, stack(recording, end))
     == [KnownList { list: 1, names: ["a", "b", "a[1]"] }, KnownList { list: 0, names: ["a[0]"] }]
+}
+
+test "a name belongs to the innermost call of its line's function, if that has one" {
+  source = "x = 1; def f(n); if n > 1; f(n - 1); end; end; f(2); def g(n); end"
+  (program, frames) = (parse(source.replace("; ", "\n")), stack(recorded(source), 5))
+  expect List.filled_by(9, index => frame_for_line(program, frames, index + 1)?.call else -1)
+    == [0, 2, 2, 2, 2, 2, 0, -1, -1]
 }
 
 // The rest checks origins against a plain model, which overwrites its variables as an ordinary
