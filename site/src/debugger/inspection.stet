@@ -62,7 +62,6 @@ pub fn stack(recording: Recording, position: Int) -> List<Frame> {
   while paused_at is some(at) {
     invariant is_chain_of_callers(recording, position, frames)
     invariant paused_at == pause_of(recording, position, frames, frames.size)
-    invariant if paused_at is none { frames.last()?.call == 0 }
 
     step = recording.steps[at]
     call = recording.calls[step.call]

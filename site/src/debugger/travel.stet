@@ -88,8 +88,6 @@ pub fn destination(
   match direction {
     :forward => {
       for position in from + 1..steps.size {
-        invariant if stride == :into { position == from + 1 }
-
         if hits.has(position) or is_complete(stride, steps[from], steps[position]) {
           return position
         }

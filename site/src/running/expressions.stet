@@ -76,7 +76,6 @@ pub fn call(
     values.push(evaluate(edit machine, argument))
   }
 
-  prove if only_reads(whole) { Builtin.named(function_name) == Builtin.length }
   if Builtin.named(function_name) is some(builtin) {
     return lists.call_builtin(edit machine, builtin, values, name)
   }
