@@ -28,8 +28,8 @@ only been tried in Chromium.
 - Stepping over or out also stops at a breakpoint hit, in both directions. Clicking a value or the
   timeline doesn't.
 - A breakpoint is hit as its line begins, and not again when a call in that line returns. A
-  condition can use `len` but no other function. If it can't be checked, as when its variable has no
-  value yet, it doesn't stop, and the page says why.
+  condition can use `len` but no other function, and can't make a list. If it can't be checked, as
+  when its variable has no value yet, it doesn't stop, and the page says why.
 - A parameter's origin is the call that passed it. Writing the same value again is still a write.
 - Lists are shared, and a function sees only its own variables. Numbers have 64 bits, an overflow
   stops the program, and division rounds toward zero.
@@ -46,9 +46,22 @@ The hits are found once for a recording, and both directions use that list.
 - Proved, for any recording and breakpoints: running forward from the start stops at each hit in
   order and nowhere else, and running back from the finish stops at the same ones in reverse
   (debugger/symmetry.stet). No kind of step skips a hit (debugger/travel.stet).
-- Proved: a hit is always the beginning of a line that has a breakpoint, and a breakpoint with no
-  condition is hit every time (debugger/breakpoints.stet).
-- Only tested: that a condition gets the right answer, and where stepping into, over and out land.
+- Proved: a step is a hit exactly when it begins a line with a breakpoint whose condition is blank,
+  or is true just then in the running call (debugger/breakpoints.stet). What's true is defined
+  once, with the arithmetic and the short circuits of `and` and `or` (running/meaning.stet).
+- Proved: for any expression that could be a condition, the running program gets the value that a
+  condition would, and stops where one can't be checked, unless the run is cut off
+  (running/expressions.stet).
+- Only tested: reading a condition's text, the counts of hits and visits, and the complaints.
+
+**Stepping into, over and out land where they should, in both directions.** All of these are proved,
+and a hit or an end of the run cuts any of them short (debugger/travel.stet, debugger/landing.stet).
+
+| | Forward | Backward |
+|-|-|-|
+| Into | The next step | The previous step |
+| Over | The next line that this very call begins, or else out | The last one that it began, or else out |
+| Out | The calling line, just after this very call returns | The step that made this call |
 
 **A value's origin is the latest write to that particular variable or list slot, even when recursive
 calls share a name.** A program's only memory is a ledger of writes, in which a variable is known by
@@ -57,14 +70,24 @@ its call and its name. Reading a value is the same lookup as finding its origin.
 - Proved: that lookup gives the latest write to that very cell before the moment asked about, and
   gives none only if there was none. A write in another call, or a later write, never changes the
   answer (history/ledger.stet).
-- Proved: a new call begins with no variables (history/recording.stet), and each variable and slot
-  that's handed to the page with a value has that lookup's answer as its origin
-  (debugger/inspection.stet).
-- Only tested: that the interpreter writes to the right cells and notes the right inputs, and that
-  the right frames, variables and slots are listed. Generated programs, with recursion and shared
-  lists, are compared with a plain model.
+- Proved: the steps' moments are in order, and a write's step is the one during which it was made.
+  So the position that a click is sent to is the latest earlier step that wrote to that cell. A new
+  call begins with no variables (history/recording.stet).
+- Proved: the stack that's handed to the page has the running call and each of its callers, with
+  every variable that has a value, and a list has each of its slots up to the number asked for. Each
+  has that lookup's answer as its origin (debugger/inspection.stet).
+- Proved: the inputs that are handed to the page to light up are exactly those that the interpreter
+  noted for the write (debugger/explanation.stet).
+- Only tested: that the interpreter runs the right lines and calls, writes to the right cells and
+  notes the right inputs, and that the right lists are shown. Random programs that use all of Pebble
+  are compared with a plain interpreter (model/), which shares only the parser. That covers each
+  write's step, cell, value, inputs and the values that chose its slots, and each step's frames,
+  lists and origins.
+- Only tested, by examples: what an input is called, a crash's clues, where a printed value leads,
+  which call a name in the listing belongs to, and the limits on a run.
 
-The parser, the arithmetic, saving, sharing and all that the page draws are only tested.
+The parser, saving, sharing, what each button and click passes to the proved code, and all that the
+page draws are only tested. No proof rules out a panic, so indexes are checked as the page runs.
 
 ## The code
 
@@ -77,6 +100,7 @@ It's all in site/src, where only state/, views/ and app.stet have vars or views.
 | running/ | The interpreter, which makes a recording |
 | debugger/ | Travel, breakpoints, and what there is to see at a step |
 | cases/ | The programs that come with the page |
+| model/ | For tests alone: random programs, and a plain interpreter to compare with |
 | state/, views/ | The page |
 
 Of Stet's parts, it uses the look, icons, panes, code_view's `CodeField`, dialog, menus, toasts,
