@@ -51,3 +51,11 @@ test "it still works when nothing can be saved" {
   tab.click("Breakpoint on line 1")
   expect shown(tab, ".printed") == "7" and tab.is_visible("1 breakpoint hit")
 }
+
+test "an editor that was left open doesn't undo what's been written in another tab" {
+  (forgotten, other) = (open_tab("/#own"), open_tab("/#own"))
+  forgotten.click("Edit")
+  run_program(other, "print(99)")
+  forgotten.click("Run it")
+  expect shown(other, ".printed") == "99"
+}
