@@ -1,3 +1,4 @@
+import random
 import test_tabs { BrowserTab, css, open_tab }
 import ../app { shown }
 
@@ -58,4 +59,38 @@ test "an editor that was left open doesn't undo what's been written in another t
   run_program(other, "print(99)")
   forgotten.click("Run it")
   expect shown(other, ".printed") == "99"
+}
+
+// The model is one program and one text in the editor, however many tabs there are.
+test "whichever tab is used, only a confirmed discard loses a line" {
+  set_time_limit(5m)
+  tabs = [open_tab("/#own"), open_tab("/#own")]
+  var rng = random.new(1), source = "print(0)", text = "print(0)"
+  run_program(tabs[0], source)
+  for tab in tabs { tab.click("Edit") }
+  for turn in 1..=30 {
+    tab = tabs[rng.below(2)]
+    match rng.below(6) {
+      0 => {
+        for button in ["Run it", "Edit"] { tab.click(button) }
+        source = text
+      }
+      1 => {
+        tab.click("Discard changes")
+        if text != source { tab.click("Discard") }
+        tab.click("Edit")
+        text = source
+      }
+      2 => {
+        tab.reload()
+        tab.click(if text == source { "Edit" } else { "Go on editing" })
+      }
+      else => {
+        tab.type("Your program", "{tab.value("Your program")}\nprint({turn})")
+        text += "\nprint({turn})"
+      }
+    }
+
+    for any_tab in tabs { expect any_tab.value("Your program") == text }
+  }
 }
