@@ -21,6 +21,7 @@ live document = @shelf.value.documents.get(@case.id) else Document { source: @ca
 
 pub live source = @document.source
 pub live draft = @document.draft
+pub live latest_text = @draft else @source
 pub live breakpoints = @document.breakpoints
 pub live program = parse(@source) catch _ { Program {} }
 pub live recording = record(@program)

@@ -7,7 +7,7 @@ import ../state/workspace
 import ./guide { LanguageGuide }
 
 pub view Editor() {
-  var text: Text = workspace.draft else workspace.source
+  var text: Text = workspace.latest_text
   live error = first_error(@text)
   live marks: List<code_view.Mark> = match @error {
     some(found) => [
@@ -19,7 +19,14 @@ pub view Editor() {
   task keep_draft {
     restart on @text
 
-    workspace.keep_draft(@text)
+    // Text that came from another tab isn't saved again, since that tab may have gone on typing.
+    if @text != workspace.latest_text { workspace.keep_draft(@text) }
+  }
+
+  task follow_other_tabs {
+    restart on workspace.latest_text
+
+    @text = workspace.latest_text
   }
 
   fn finish() {

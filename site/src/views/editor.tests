@@ -1,5 +1,5 @@
 import random
-import test_tabs { BrowserTab, css, open_tab }
+import test_tabs { BrowserTab, css, open_tab, wait }
 import ../app { shown }
 
 with test_tabs
@@ -93,4 +93,15 @@ test "whichever tab is used, only a confirmed discard loses a line" {
 
     for any_tab in tabs { expect any_tab.value("Your program") == text }
   }
+}
+
+test "typing that couldn't be saved stays in the editor when another tab saves" {
+  tab = open_tab("/#own")
+  tab.click("Edit")
+  tab.set_storage_full(true)
+  tab.type("Your program", "print(7)")
+  tab.set_storage_full(false)
+  open_tab("/#bill").click("Breakpoint on line 2")
+  wait(1s)
+  expect tab.value("Your program") == "print(7)"
 }
