@@ -69,6 +69,11 @@ test "a chain goes on through copy, push and pop" {
     == "len(xs)@3(len(xs)@2(len(xs)@1))"
 }
 
+test "a chain goes on through the length of a copy" {
+  expect last_chain("xs = []; push(xs, 1); ys = copy(xs); z = len(ys)")
+    == "len(ys)@3(len(xs)@2(len(xs)@1))"
+}
+
 test "a chain goes on through the variable of a loop" {
   expect last_chain("a = 1; xs = [0, a]; for x in xs; end; z = x") == "x@3(xs[1]@2(a@1))"
   expect last_chain("a = 1; b = 3; for i in a to b; end; z = i") == "i@3(i@3(i@3(a@1)))"
