@@ -167,7 +167,7 @@ fn PlainRun.value(edit self, expression: Expression) -> Worked fails Crash {
     :list(items) => {
       parts = @values(items)
       Worked {
-        value: @new_list(parts),
+        value: @new_list(parts, number(parts.size)),
         inputs: parts.flat_map(part => part.inputs),
         pickers: parts.flat_map(part => part.pickers),
       }
@@ -195,7 +195,7 @@ fn PlainRun.call(edit self, name: Str, arguments: [Worked]) -> Worked? fails Cra
     "copy" => {
       items =
         @lists[list_of(arguments[0])].slots.map(slot => chosen_by(taken_from(slot), arguments))
-      Worked { ..arguments[0], value: @new_list(items) }
+      Worked { ..arguments[0], value: @new_list(items, @length(arguments[0])) }
     }
     "push" => {
       list = list_of(arguments[0])
@@ -223,11 +223,11 @@ fn PlainRun.call(edit self, name: Str, arguments: [Worked]) -> Worked? fails Cra
   }
 }
 
-fn PlainRun.new_list(edit self, items: [Worked]) -> Value {
+fn PlainRun.new_list(edit self, items: [Worked], size: Worked) -> Value {
   list = @lists.size
   var slots = List<Stamp>()
   for index, item in items { slots.push(@stamp(:slot(list, index), item)) }
-  length = @stamp(:length(list), number(items.size))
+  length = @stamp(:length(list), size)
   @lists.push(PlainList { slots, length })
   :list(list)
 }

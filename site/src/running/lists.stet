@@ -14,17 +14,18 @@ pub fn make_list(edit machine: Machine, items: [Traced], name: Str) -> Traced {
   }
 
   working.terms.push(:text("]"))
-  Traced { value: :list(allocate(edit machine, items, name)), working }
+  length = literal(:number(items.size))
+  Traced { value: :list(allocate(edit machine, items, length, name)), working }
 }
 
-fn allocate(edit machine: Machine, items: [Traced], name: Str) -> Int {
+fn allocate(edit machine: Machine, items: [Traced], length: Traced, name: Str) -> Int {
   list = machine.list_count
   machine.list_count += 1
   for index, item in items {
     machine.write(:slot(list, index), "{name}[{index}]", item, is_incidental: true)
   }
 
-  machine.write(:length(list), "len({name})", literal(:number(items.size)), is_incidental: true)
+  machine.write(:length(list), "len({name})", length, is_incidental: true)
   list
 }
 
@@ -84,5 +85,6 @@ fn duplicate(edit machine: Machine, list: Traced, name: Str) -> Traced {
     items.push(machine.memory().slot(list, literal(:number(index))))
   }
 
-  operators.wrap("copy(", list, ")", :list(allocate(edit machine, items, name)))
+  length = machine.memory().length(list)
+  operators.wrap("copy(", list, ")", :list(allocate(edit machine, items, length, name)))
 }
