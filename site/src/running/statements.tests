@@ -64,3 +64,10 @@ test "a runaway program is cut off" {
   expect outcome("def f(); return {"-".repeat(200)}f(); end; f()")
     .starts_with("The calls are too deep.")
 }
+
+test "values that are made while a recursion unwinds count toward the limit" {
+  set_time_limit(120s)
+  function = "def f(n, xs); if n == 0; return xs; end; return copy(f(n - 1, xs)); end"
+  expect outcome("{function}; xs = []; for i in 1 to 3000; push(xs, i); end; ys = f(100, xs)")
+    .starts_with("The program made more values")
+}
