@@ -92,7 +92,7 @@ fn call_function(edit machine: Machine, function: Function, arguments: [Traced])
   }
 
   title = "{function.name}({arguments.map(argument_text).join(", ")})"
-  callee = machine.recorder.add_call(function.name, title)
+  callee = machine.add_call(function.name, title)
 
   // These writes belong to the caller's step, so a parameter's origin is the line that passed it.
   for index, parameter in function.parameters { machine.assign(parameter, arguments[index]) }

@@ -19,8 +19,7 @@ pub fn make_list(edit machine: Machine, items: [Traced], name: Str) -> Traced {
 }
 
 fn allocate(edit machine: Machine, items: [Traced], length: Traced, name: Str) -> Int {
-  list = machine.list_count
-  machine.list_count += 1
+  list = machine.add_list()
   for index, item in items {
     machine.write(:slot(list, index), "{name}[{index}]", item, is_incidental: true)
   }

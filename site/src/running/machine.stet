@@ -1,5 +1,5 @@
 // The state of a program that's being run, and the ways in which it changes the recording.
-import ../history/recording { Recorder }
+import ../history/recording { Printed, Recorder, Recording }
 import ../history/writes { Cell, Problem, Write }
 import ../language/syntax { Program }
 import ./memory { Memory }
@@ -10,7 +10,21 @@ pub const max_steps = 20_000
 const max_effort = 500_000
 
 // `effort` grows with the time and memory that have been used.
-pub data Machine { program: read Program, recorder: Recorder, list_count: Int = 0, effort: Int = 0 }
+pub type Machine {
+  pub readonly program: read Program,
+  pub readonly recorder: Recorder,
+  list_count: Int = 0,
+  effort: Int = 0,
+}
+  // Each write costs two at least, and none is made that can't be afforded.
+  claim 2 * @recorder.ledger.writes.size <= min(@effort, max_effort)
+
+pub fn Machine.new(program: Program) -> Machine { Machine { program, recorder: Recorder() } }
+
+pub fn Machine.finish(take self, take problem: Problem?) -> Recording {
+  Machine { recorder, .. } = take self
+  recorder.finish(problem)
+}
 
 pub fn Machine.memory(self) -> Memory {
   Memory { ledger: @recorder.ledger, moment: @recorder.ledger.writes.size }
@@ -24,6 +38,19 @@ pub fn Machine.begin_line(edit self, line: Int) {
   @need_room_for_step()
   @recorder.begin_line(line)
 }
+
+// Returns the id of the call.
+pub fn Machine.add_call(edit self, function: Str, title: Str) -> Int {
+  @recorder.add_call(function, title)
+}
+
+// Returns the number of a list that has no cells yet.
+pub fn Machine.add_list(edit self) -> Int {
+  @list_count += 1
+  @list_count - 1
+}
+
+pub fn Machine.add_output(edit self, take items: List<Printed>) { @recorder.add_output(items) }
 
 pub fn Machine.resume_caller(edit self) {
   @need_room_for_step()
@@ -40,7 +67,7 @@ fn Machine.need_room_for_step(self) {
 
 pub fn Machine.is_spent(self) -> Bool { @effort > max_effort }
 
-pub fn Machine.spend(edit self, effort: Int) {
+pub fn Machine.spend(edit self, effort: Size) {
   @effort += effort
   if @is_spent() {
     fail Problem {

@@ -1,5 +1,5 @@
 // Runs a program from start to finish, and records it.
-import ../history/recording { Printed, Recorder, Recording }
+import ../history/recording { Printed, Recording }
 import ../history/writes { Problem }
 import ../language/syntax { Expression, PrintItem, Program, Statement }
 import ./expressions { evaluate }
@@ -11,9 +11,12 @@ import ./operators { Traced, combine, literal }
 pub type Flow = finished | returned | left_loop | skipped_round
 
 pub fn record(program: Program) -> Recording {
-  var machine = Machine { program, recorder: Recorder() }
+  // However greedy a program is, there's only so much to remember.
+  claim result.ledger.writes.size <= 250_000
+
+  var machine = Machine(program)
   problem = run_main(edit machine, program.main)
-  (take machine.recorder).finish(problem)
+  machine.finish(problem)
 }
 
 fn run_main(edit machine: Machine, main: [Statement]) -> Problem? {
@@ -150,5 +153,5 @@ fn print(edit machine: Machine, items: [PrintItem]) fails Problem | TooDeep {
     }
   }
 
-  machine.recorder.add_output(printed)
+  machine.add_output(printed)
 }
