@@ -3,7 +3,7 @@ import ../cases/cases
 import ../debugger/explanation { explain }
 import ../debugger/inspection { Holder, lists_in_reach, memory_at, slots, stack }
 import ../history/recording { Recording }
-import ../running/statements { recorded }
+import ../running/statements { recorded, recorded_within }
 import ./plain { Made, Pause, PlainFrame, PlainList, Stamp, plain_run }
 import ./programs { random_program }
 
@@ -92,6 +92,17 @@ fn compare_steps(source: Str) {
 
 test "each step shows the model's frames and lists, with the same origins" (seed: Int) {
   compare_steps(random_program(seed))
+}
+
+test "a run that's cut off at any write still shows its last steps" (seed: Int, effort: u16) {
+  source = random_program(seed)
+  (whole, part) = (recorded(source), recorded_within(source, effort % 2000))
+  before = part.last_position() - 1
+  expect shown_frames(part, before) == shown_frames(whole, before)
+  expect shown_lists(part, before) == shown_lists(whole, before)
+  for _, list in shown_lists(part, part.last_position()) {
+    expect list.length.value == :number(list.slots.size)
+  }
 }
 
 test "the cases agree with the model" {

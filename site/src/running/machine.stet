@@ -7,7 +7,7 @@ import ./operators { Traced }
 
 // A whole run is recorded before any of it is shown, so one that never ends has to be cut off.
 pub const max_steps = 20_000
-const max_effort = 500_000
+pub const max_effort = 500_000
 
 // `effort` grows with the time and memory that have been used.
 pub type Machine {
@@ -85,7 +85,7 @@ pub fn Machine.write(
   is_incidental: Bool = false,
 ) -> ignorable Int {
   Traced { value, working } = take traced
-  @effort += 2 + working.terms.size + working.pickers.size
+  @spend(2 + working.terms.size + working.pickers.size)
   @recorder.add_write(Write {
     cell,
     value,

@@ -1,7 +1,17 @@
 import ../language/parser { parse }
+import ./machine { max_effort }
 
 // To keep these programs short, a semicolon stands for a new line.
 pub fn recorded(source: Str) -> Recording { record(parse(source.replace("; ", "\n"))) }
+
+// The same, for a run that has only a little effort left to spend.
+pub fn recorded_within(source: Str, effort: u16) -> Recording {
+  program = parse(source.replace("; ", "\n"))
+  var machine = Machine(program)
+  machine.spend(max_effort - Int(effort))
+  problem = run_main(edit machine, program.main)
+  machine.finish(problem)
+}
 
 // All that the program prints, and then its problem if it has one.
 fn outcome(source: Str) -> Text {
