@@ -12,6 +12,17 @@ test "breakpoints stay with their lines" {
   expect after_edit("a = 1\nif true\n  b = 2\nend\nc = 3") == "b3 c5"
 }
 
+test "a breakpoint stays with a line that's mended while another is added or deleted above it" {
+  expect after_edit("a = 1\n# mended\nb = 5\nc = 3") == "b3 c4"
+  expect after_edit("a = 1\nprint(a)\nb = 5\nc = 3") == "b3 c4"
+  expect after_edit("a = 1\n# b = 2\nb = 5\nc = 3") == "b3 c4"
+  expect after_edit("b = 5\nc = 3") == "b1 c2"
+}
+
+test "a breakpoint stays with a line that's cut and pasted" {
+  expect after_edit("c = 3\na = 1\nb = 2") == "c1 b3"
+}
+
 test "a breakpoint goes when its line does" {
   expect after_edit("a = 1\nc = 3") == "c2"
   expect after_edit("a = 1\n# b = 2\nc = 3") == "c3"
