@@ -28,3 +28,64 @@ test "a breakpoint goes when its line does" {
   expect after_edit("a = 1\n# b = 2\nc = 3") == "c3"
   expect after_edit("") == ""
 }
+
+// In the rest, each line sets a variable of its own, whose name is its breakpoint's condition.
+fn expect_breakpoints_to_follow(line_count: Int, lines: [Text]) {
+  var document = Document {
+    source: List.filled_by(line_count, index => "old{index} = old{index} + 1").join("\n"),
+    breakpoints: List.filled_by(line_count, index => Breakpoint {
+      line: index + 1,
+      condition: "old{index}",
+    }),
+  }
+
+  var expected = List<Breakpoint>()
+  for index, text in lines {
+    name = text.trim().cut(' ').0
+    if name.starts_with("old") {
+      expected.push(Breakpoint { line: index + 1, condition: name })
+    }
+  }
+
+  document.rewrite(lines.join("\n"))
+  expect document.breakpoints == expected
+}
+
+type Change = kept | indented | mended
+type Addition = nothing | blank | comment | code
+
+table changed(change: Change, name: Str) -> Text {
+  :kept     | _ => "{name} = {name} + 1"
+  :indented | _ => "  {name} = {name} + 1"
+  :mended   | _ => "{name} = {name} + 2"
+}
+
+test "breakpoints follow their lines, whatever is added" (edits: [(Addition, Change); 6]) {
+  var lines = List<Text>()
+  for index, (addition, change) in edits {
+    match addition {
+      :nothing => {}
+      :blank => lines.push("")
+      :comment => lines.push("# {changed(:kept, "old{index}")}")
+      :code => lines.push("print(old{index})")
+    }
+
+    lines.push(changed(change, "old{index}"))
+  }
+
+  expect_breakpoints_to_follow(edits.size, lines)
+}
+
+test "breakpoints follow their lines, whatever is deleted" (edits: [Change?; 6]) {
+  var lines = List<Text>()
+  for index, survivor in edits {
+    if survivor is some(change) { lines.push(changed(change, "old{index}")) }
+  }
+
+  expect_breakpoints_to_follow(edits.size, lines)
+}
+
+test "breakpoints follow their lines into any order" (ranks: [u8; 8]) {
+  order = List.filled_by(ranks.size, index => index).sorted_by(index => ranks[index])
+  expect_breakpoints_to_follow(ranks.size, order.map(index => changed(:kept, "old{index}")))
+}
