@@ -38,6 +38,10 @@ test "branches and loops" {
     == "false true true"
 }
 
+test "a count can end at the largest number" {
+  expect outcome("for i in {Int.max_value()} to {Int.max_value()}; end; print(\"done\")") == "done"
+}
+
 test "functions have their own variables" {
   expect outcome(
     "def f(n); if n < 2; return 1; end; return f(n - 1) * n; end; n = 5; print(f(n), n)"
