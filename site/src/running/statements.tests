@@ -42,6 +42,17 @@ test "a count can end at the largest number" {
   expect outcome("for i in {Int.max_value()} to {Int.max_value()}; end; print(\"done\")") == "done"
 }
 
+test "a count takes each number from its first to its last, and then goes on" (drawn: Int) {
+  last = each(drawn, Int.min_value(), -1, Int.max_value() - 1, Int.max_value())
+  first = last.checked_sub(each(-1..3)) else return
+  var expected = ""
+  for number in first..=last { expected += "{number} " }
+
+  // The lowest number can only be written as a sum.
+  (from, to) = ("{first / 2} + {first - first / 2}", "{last / 2} + {last - last / 2}")
+  expect outcome("for i in {from} to {to}; print(i); end; print(\"done\")") == "{expected}done"
+}
+
 test "functions have their own variables" {
   expect outcome(
     "def f(n); if n < 2; return 1; end; return f(n - 1) * n; end; n = 5; print(f(n), n)"
