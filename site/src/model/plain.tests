@@ -139,6 +139,10 @@ fn PlainRun.begins_round(edit self, statement: Statement, heading: [Worked], rou
   match statement.command {
     :repeat(test, _) => return @decide(@value(test))
     :count(name, _, _, _) => {
+      if round > 0 and number_of(@value(:variable(name))) == Int.max_value() {
+        return @decide(binary(:less, @value(:variable(name)), heading[1]))
+      }
+
       next = if round == 0 { heading[0] } else { binary(:plus, @value(:variable(name)), number(1)) }
       if not @decide(binary(:at_most, next, heading[1])) { return false }
       @set(name, next)

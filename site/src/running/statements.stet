@@ -112,7 +112,14 @@ fn count(edit machine: Machine, name: Str, first: Traced, last: Traced, round: I
   next = if round == 0 {
     first
   } else {
-    combine(:plus, machine.memory().variable(machine.call(), name), literal(:number(1)))
+    latest = machine.memory().variable(machine.call(), name)
+
+    // The largest number has no next one to compare.
+    if latest.number() == Int.max_value() {
+      return decide(edit machine, combine(:less, latest, last))
+    }
+
+    combine(:plus, latest, literal(:number(1)))
   }
 
   goes_on = decide(edit machine, combine(:at_most, next, last))
