@@ -13,6 +13,26 @@ test "each printed value leads to the line that produced it" {
     == [1, 2, 3, 4]
 }
 
+type Leaf = number | truth | empty_list
+
+test "each innermost value leads to its own line, however it's nested" (items: [(Leaf, u8); 4]) {
+  var lines = List<Text>(), nests = List<Text>()
+  for index, (leaf, depth) in items {
+    lines.push("v{index} = {["7", "true", "[]"][Int(leaf)]}")
+    nests.push("{"[".repeat(depth % 3)}v{index}{"]".repeat(depth % 3)}")
+  }
+
+  recording = recorded("{lines.join("; ")}; print({nests.join(", ")})")
+  var ends = List<Int>()
+  for piece in pieces(recording, recording.output[0]) {
+    :value(write) = piece else continue
+    source = recording.ledger.writes[write].working.inputs().first()?.write else write
+    ends.push(recording.line_of(source))
+  }
+
+  expect ends == [1, 2, 3, 4]
+}
+
 test "a list that would take for ever to spell out is cut short" {
   text = printed_text(recorded("a = [1]; for i in 1 to 500; a = [a, a]; end; print(a)"))[0]
   expect text.size < 5000 and text.ends_with("…]")
