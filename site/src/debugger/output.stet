@@ -1,19 +1,22 @@
 // What a program printed, in pieces that each know their origin.
-import ../history/recording { OutputLine, Printed, Recording }
+import ../history/recording { OutputLine, Recording }
 import ../running/memory { Memory }
 import ./inspection { memory_at }
 
 // A printed list is cut short with "…" once its line has this many pieces.
 const max_pieces = 400
 
+// A click on a value goes to `write`.
+pub type Piece = words(Text) | value(write: Int, text: Text)
+
 // Spells out a line's lists as they were when it was printed.
-pub fn pieces(recording: Recording, line: OutputLine) -> List<Printed> {
+pub fn pieces(recording: Recording, line: OutputLine) -> List<Piece> {
   memory = memory_at(recording, line.step + 1)
-  var found = List<Printed>()
+  var found = List<Piece>()
   for index, item in line.items {
     if index > 0 { found.push(:words(" ")) }
     match item {
-      :words(_) => found.push(item)
+      :words(words) => found.push(:words(words))
       :value(write) => add_value(edit found, memory, producer(recording, write), [])
     }
   }
@@ -27,8 +30,16 @@ fn producer(recording: Recording, write: Int) -> Int {
 }
 
 // `enclosing` has the lists that the value is inside, since a list may hold itself.
-fn add_value(edit found: List<Printed>, memory: Memory, write: Int, enclosing: [Int]) {
-  :list(list) = memory.ledger.writes[write].value else return found.push(:value(write))
+fn add_value(edit found: List<Piece>, memory: Memory, write: Int, enclosing: [Int]) {
+  value = memory.ledger.writes[write].value
+  :list(list) = value else return found.push(:value(write, value.text()))
+
+  // An empty list has no items to follow, so it leads to whatever left it empty.
+  if memory.size(list) == 0 {
+    length = memory.origin(:length(list)) else panic("a list is given its length when it's made")
+    return found.push(:value(length, "[]"))
+  }
+
   found.push(:words("["))
   for index in 0..memory.size(list) {
     if index > 0 { found.push(:words(", ")) }
@@ -45,14 +56,11 @@ fn add_value(edit found: List<Printed>, memory: Memory, write: Int, enclosing: [
 }
 
 pub fn printed_text(recording: Recording) -> List<Text> {
-  recording.output.map(
-    line => pieces(recording, line).map(piece => piece_text(recording, piece)).join("")
-  )
+  recording.output.map(line => pieces(recording, line).map(piece_text).join(""))
 }
 
-fn piece_text(recording: Recording, piece: Printed) -> Text {
+fn piece_text(piece: Piece) -> Text {
   match piece {
-    :words(words) => words
-    :value(write) => recording.ledger.writes[write].value.text()
+    :words(text) | :value(_, text) => text
   }
 }

@@ -8,7 +8,7 @@ test "a list is shown as it was when it was printed" {
 test "each printed value leads to the line that produced it" {
   recording = recorded("a = [1, 1]; a[1] = 1; x = 1; print(a, x, x + 1)")
   writes = pieces(recording, recording.output[0])
-    .filter_map(piece => if piece is :value(write) { some(write) } else { none })
+    .filter_map(piece => if piece is :value(write, _) { some(write) } else { none })
   expect writes.map(write => recording.steps[recording.ledger.writes[write].step].line)
     == [1, 2, 3, 4]
 }
@@ -25,7 +25,7 @@ test "each innermost value leads to its own line, however it's nested" (items: [
   recording = recorded("{lines.join("; ")}; print({nests.join(", ")})")
   var ends = List<Int>()
   for piece in pieces(recording, recording.output[0]) {
-    :value(write) = piece else continue
+    :value(write, _) = piece else continue
     source = recording.ledger.writes[write].working.inputs().first()?.write else write
     ends.push(recording.line_of(source))
   }

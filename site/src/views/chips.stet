@@ -7,8 +7,9 @@ import ../state/workspace
 // Where a chip's label goes.
 pub type Placing = beside | above | hidden
 
-// A value that can be clicked to travel to the write that made it.
-pub view Chip(write: Int, label: Str, placing: Placing) {
+// A value that can be clicked to travel to the write that made it. If there's a `text`, that's
+// drawn in place of the write's value.
+pub view Chip(write: Int, label: Str, placing: Placing, text: Text? = none) {
   made = workspace.recording.ledger.writes.get(write) else return
 
   <button
@@ -16,12 +17,12 @@ pub view Chip(write: Int, label: Str, placing: Placing) {
     class.followed={session.followed == write}
     class.input-value={session.explanation.inputs.any(reading => reading.write == write)}
     class.picker={session.explanation.pickers.any(reading => reading.write == write)}
-    aria-label="{label}: {made.value.text()}"
+    aria-label="{label}: {text else made.value.text()}"
     data-tip="Made on line {workspace.recording.line_of(write)}"
     on.click={session.follow(write)}
   >
     if placing != :hidden { <span class="name">{label}</span> }
-    <ValueText value={made.value}/>
+    if text is some(shown) { <b>{shown}</b> } else { <ValueText value={made.value}/> }
   </button>
 }
 

@@ -33,7 +33,7 @@ view PrintedLine(line: OutputLine) {
     for index, piece in output.pieces(workspace.recording, line) key index {
       match piece {
         :words(words) => "{words}"
-        :value(write) => <Chip write={write} label="Printed" placing={:hidden}/>
+        :value(write, text) => <Chip write={write} label="Printed" placing={:hidden} text={text}/>
       }
     }
   </p>
