@@ -24,6 +24,14 @@ test "mending a case solves it, and each program keeps its own changes" {
   expect shown(tab, ".printed") == "Topay:255" and not tab.has_text(css(".case"), solved)
 }
 
+test "a restored program opens at the end of its run" {
+  tab = open_tab("/")
+  tab.click("Printed: 255")
+  run_program(tab, "print(1)")
+  for button in ["Restore the original", "Restore"] { tab.click(button) }
+  expect tab.texts(css("#position")) == ["Step 17 of 17"]
+}
+
 test "a draft stays with its own program" {
   tab = open_tab("/")
   tab.click("Edit")
