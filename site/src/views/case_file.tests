@@ -32,6 +32,30 @@ test "a restored program opens at the end of its run" {
   expect tab.texts(css("#position")) == ["Step 17 of 17"]
 }
 
+type WayBack = menu | history | editor | other_tab
+
+test "however a program is come back to, it opens at the end with no trail" {
+  set_time_limit(120s)
+  tab = open_tab("/")
+  tab.click("Printed: 255")
+  match WayBack.all[each(0..WayBack.all.size)] {
+    :menu => for button in ["Programs", "The evil twin", "Programs", "The bill that's too big"] {
+      tab.click(button)
+    }
+    :history => {
+      for button in ["Programs", "The evil twin"] { tab.click(button) }
+      tab.back()
+    }
+    :editor => for source in ["print(1)", cases.all[0].source] { run_program(tab, source) }
+    :other_tab => {
+      other = open_tab("/")
+      for source in ["print(1)", cases.all[0].source] { run_program(other, source) }
+    }
+  }
+
+  expect tab.texts(css("#position")) == ["Step 17 of 17"] and tab.count(css(".crumb")) == 0
+}
+
 test "a draft stays with its own program" {
   tab = open_tab("/")
   tab.click("Edit")
