@@ -19,6 +19,12 @@ live place = if @chosen is some(last) and last.source == workspace.source {
   Place { source: workspace.source, position: workspace.recording.last_position() }
 }
 
+task forget_place {
+  restart on workspace.source
+
+  if @chosen?.source != workspace.source { @chosen = none }
+}
+
 pub live position = @place.position
 pub live followed = @place.followed
 pub live trail = @place.trail
