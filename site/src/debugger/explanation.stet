@@ -26,6 +26,12 @@ pub fn explain(recording: Recording, position: Int, followed: Int?) -> Explanati
     }
   }
 
+  // The same goes for the values that chose their slots.
+  claim every reading: Reading {
+    result.pickers.has(reading)
+      == any id in result.writes { recording.ledger.writes[id].working.pickers.has(reading) }
+  }
+
   if position == recording.last_position() {
     return Explanation { inputs: recording.problem?.clues else [] }
   }

@@ -30,7 +30,21 @@ pub fn memory_after(recording: Recording, position: Int) -> Memory {
   memory_at(recording, min(position + 1, recording.last_position()))
 }
 
+// Whether `upcoming` is the last write that this step makes to the cell, or none if it makes none.
+spec fn is_upcoming(recording: Recording, position: Int, cell: Cell, upcoming: Int?) -> Bool {
+  writes = recording.ledger.writes
+  (if upcoming is some(id) {
+    writes.get(id) is some(write) and write.cell == cell and write.step == position
+  })
+    and every other, write in writes {
+      if write.cell == cell and write.step == position { upcoming is some(id) and other <= id }
+    }
+}
+
 fn holder(recording: Recording, position: Int, cell: Cell, name: Str) -> Holder {
+  require 0 <= position < recording.steps.size
+  claim is_upcoming(recording, position, cell, result.upcoming)
+
   origin = memory_at(recording, position).origin(cell)
   next = memory_after(recording, position).origin(cell)
   Holder { name, origin, upcoming: if next == origin { none } else { next } }
@@ -47,6 +61,13 @@ pub fn stack(recording: Recording, position: Int) -> List<Frame> {
         :variable(frame.call, variable.name),
         recording.steps[position].moment,
       )
+    }
+  }
+
+  // Its arrow shows just what this step leaves in it.
+  claim every frame in result {
+    every variable in frame.variables {
+      is_upcoming(recording, position, :variable(frame.call, variable.name), variable.upcoming)
     }
   }
 
@@ -114,6 +135,10 @@ fn variables(recording: Recording, position: Int, call: Int) -> List<Holder> {
       == recording.ledger.origin(:variable(call, variable.name), recording.steps[position].moment)
   }
 
+  claim every variable in result {
+    is_upcoming(recording, position, :variable(call, variable.name), variable.upcoming)
+  }
+
   claim lists_every_variable(recording, position, call, result)
 
   recording.calls[call].names
@@ -153,6 +178,10 @@ pub fn slots(recording: Recording, position: Int, list: Int, limit: Int) -> List
   claim every index in 0..result.size {
     result[index].origin
       == recording.ledger.origin(:slot(list, index), recording.steps[position].moment)
+  }
+
+  claim every index, slot in result {
+    is_upcoming(recording, position, :slot(list, index), slot.upcoming)
   }
 
   claim held_by(:length(list), memory_at(recording, position)) is some(:number(length))
