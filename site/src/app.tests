@@ -1,4 +1,5 @@
 import test_tabs { BrowserTab, css, open_tab }
+import ./views/editor { run_program }
 
 with test_tabs
 
@@ -35,6 +36,23 @@ test "the keys do what the buttons do" {
   tab = open_tab("/")
   for key in ["shift+r", "right", "o", "u", "o", "left"] { tab.press(key) }
   expect tab.texts(css("#position")) == ["Step 5 of 17"]
+}
+
+test "each button and its key go to their own place, from a step where all eight differ" {
+  set_time_limit(120s)
+  tab = open_tab("/#own")
+  run_program(tab, "def g(); end; def f(); g(); g(); g(); end; x = 1; f(); x = 2")
+  for (button, key, position) in [
+    ("Run back", "shift+r", 0), ("Back out", "shift+u", 2), ("Back over", "shift+o", 3),
+    ("Back into", "left", 5), ("Step into", "right", 7), ("Step over", "o", 9),
+    ("Step out", "u", 13), ("Run", "r", 15),
+  ] {
+    for uses_key in [false, true] {
+      tab.type("Timeline", "6")
+      if uses_key { tab.press(key) } else { tab.click(button) }
+      expect shown(tab, "#position b") == "{position}"
+    }
+  }
 }
 
 // The texts of the matching elements, without their spaces, joined by spaces.

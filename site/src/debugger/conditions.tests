@@ -10,6 +10,17 @@ test "an `and` or an `or` that's settled by its left side leaves its right side 
     == Tally { visits: 3, hits }
 }
 
+test "whatever is typed as a condition, its line's visits are counted" (
+  picks: List<u8>,
+  stray: Text,
+) {
+  words = `xs i len ( ) [ ] , 0 - / == = < not and " #`.split(' ').list()
+  jumble = picks.map(pick => words[Int(pick) % words.size]).join(" ")
+  condition: Text = each(jumble, jumble + stray, "{"-".repeat(246)}i == 1")
+  recording = recorded("xs = [1]; for i in 0 to 1; print(i); end")
+  expect survey(recording, [Breakpoint { line: 3, condition }]).tallies[3].visits == 2
+}
+
 const operands: List<Text> = [
   "0", "n", "-n", "big", "-big - 1", "t", "(not t)", "xs", "xs[1][0]", "xs[n]", "n[0]", "len(xs)",
   "len(n)", "unset",

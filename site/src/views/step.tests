@@ -23,6 +23,13 @@ test "a wrong total is followed all the way back to the mistake" {
   expect tab.has_text(css(".working"), "the chain ends here")
 }
 
+test "a chain can be followed with the keyboard alone" {
+  tab = open_tab("/")
+  tab.press_in("Printed: 255", "enter")
+  for key in ["tab", "enter", "tab", "tab", "enter"] { tab.press(key) }
+  expect tab.texts(css(".working h3")) == ["basket[2] becomes 200"]
+}
+
 test "just the values that fed a write light up in the stack and the lists" {
   tab = open_tab("/")
   tab.click("Printed: 255")
