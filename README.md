@@ -12,6 +12,20 @@ only been tried in Chromium.
     stet prove          # proves the claims
     stet release        # writes the site to site/dist
 
+## Questions for the owner
+
+- **Should every recursion get its 200 calls?** Code may nest 550 deep over all the calls, to spare
+  the browser's stack. So a function that ends in `return (n + f(n - 1)) % 1000` is stopped at 137,
+  and asked whether it never ends. Lifting that takes an interpreter with a stack of its own.
+- **Should changes to a shared program be listed under Programs?** They're saved, but only its link
+  leads back to them.
+- **Should saves outlast a crash?** A browser that's killed can lose its last minute of them. Stet's
+  `:unsent` area wouldn't, but what's already saved would have to be moved there.
+- **Should a list be drawn while no variable holds it?** One that a call has just returned shows only
+  as "list 4" until it's stored.
+- **Should a value that's clicked after stepping begin a new trail?** It's added to the old one, even
+  if it didn't feed the value before it.
+
 ## Using it
 
 - **Follow a value.** Click one in the output, the stack or a list, or click a name in the program.
@@ -31,12 +45,18 @@ only been tried in Chromium.
   condition can use `len` but no other function, and can't make a list. If it can't be checked, as
   when its variable has no value yet, it doesn't stop, and the page says why.
 - A parameter's origin is the call that passed it. Writing the same value again is still a write.
+- A copy's slots and length are fed by the original's. A printed `[]` leads to the line that left it
+  empty, and a line of output spells out about 200 of its lists' items.
 - Lists are shared, and a function sees only its own variables. Numbers have 64 bits, an overflow
   stops the program, and division rounds toward zero.
 - A run is cut off at 20,000 steps or 200 nested calls, or sooner if it makes a great many values or
-  nests its code very deeply. What had run can still be debugged.
+  its calls are nested in much other code. What had run can still be debugged.
 - A program opens at the end of its run, where a wrong answer shows. After an edit, breakpoints move
-  with their lines. A shared link leaves them out.
+  with their lines, which are known by their text. A line that's both moved and changed may lose its
+  breakpoint.
+- A shared link leaves breakpoints out. It has a checksum, so a damaged one is refused. A link that
+  begins `#shared-` has none, and opens if what it holds can be parsed.
+- All of a browser's tabs share one draft of each program, and an open editor follows it.
 
 ## Its rules
 
@@ -75,19 +95,25 @@ its call and its name. Reading a value is the same lookup as finding its origin.
   call begins with no variables (history/recording.stet).
 - Proved: the stack that's handed to the page has the running call and each of its callers, with
   every variable that has a value, and a list has each of its slots up to the number asked for. Each
-  has that lookup's answer as its origin (debugger/inspection.stet).
-- Proved: the inputs that are handed to the page to light up are exactly those that the interpreter
-  noted for the write (debugger/explanation.stet).
+  has that lookup's answer as its origin, and the step's last write to it as its arrow
+  (debugger/inspection.stet). The slot that a push is about to add is only tested.
+- Proved: the inputs that are handed to the page to light up, and the values that chose their slots,
+  are exactly those that the interpreter noted for the write (debugger/explanation.stet).
 - Only tested: that the interpreter runs the right lines and calls, writes to the right cells and
   notes the right inputs, and that the right lists are shown. Random programs that use all of Pebble
   are compared with a plain interpreter (model/), which shares only the parser. That covers each
   write's step, cell, value, inputs and the values that chose its slots, and each step's frames,
-  lists and origins.
+  lists and origins. With no model, the same programs check the parser, that each working comes to
+  its value, and that a chain ends only at a value that's written in its line.
 - Only tested, by examples: what an input is called, a crash's clues, where a printed value leads,
-  which call a name in the listing belongs to, and the limits on a run.
+  and which call a name in the listing belongs to.
 
-The parser, saving, sharing, what each button and click passes to the proved code, and all that the
-page draws are only tested. No proof rules out a panic, so indexes are checked as the page runs.
+**No run makes more than 250,000 writes.** That's proved (running/statements.stet). The limits on
+steps and calls, and that a run isn't cut off too soon, are only tested.
+
+The parser, saving, sharing, moving breakpoints, what each button and click passes to the proved
+code, and all that the page draws are only tested. No proof rules out a panic, so indexes are
+checked as the page runs.
 
 ## The code
 
@@ -100,7 +126,7 @@ It's all in site/src, where only state/, views/ and app.stet have vars or views.
 | running/ | The interpreter, which makes a recording |
 | debugger/ | Travel, breakpoints, and what there is to see at a step |
 | cases/ | The programs that come with the page |
-| model/ | For tests alone: random programs, and a plain interpreter to compare with |
+| model/ | For tests alone: random programs, a plain interpreter, and the checks that use them |
 | state/, views/ | The page |
 
 Of Stet's parts, it uses the look, icons, panes, code_view's `CodeField`, dialog, menus, toasts,
