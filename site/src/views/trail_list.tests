@@ -1,5 +1,5 @@
 import test_tabs { css, open_tab }
-import ../app { current_line, shown }
+import ../app { current_line, open_program, shown }
 import ./step { follow }
 
 with test_tabs
@@ -26,4 +26,13 @@ test "the trail outlasts stepping, and leads back to where it began" {
   expect tab.count(css(".crumb")) == 1
   tab.click("Clear")
   expect tab.count(css(".crumb")) == 0 and current_line(tab) == "11"
+}
+
+test "a value that didn't feed the row above begins a chain of its own" {
+  tab = open_program("a = 1; b = 2; c = a + 5; print(c, b)")
+  tab.click("Printed: 6")
+  _ = follow(tab, "a: 1")
+  for button in ["Where you started", "Printed: 2"] { tab.click(button) }
+  expect shown(tab, ".trail li button:not(.crumb), .crumb .value")
+    == "Whereyoustartedstep5 c=6 a=1 Whereyoustartedstep5 b=2"
 }
