@@ -1,4 +1,5 @@
 // The values that someone has followed, so that they can retrace their steps.
+import ../history/writes { Write }
 
 // A jump to the origin of `write`, from the position where it was clicked.
 pub data Hop { key write: Int, from: Int }
@@ -15,4 +16,29 @@ pub fn Trail.add(edit self, hop: Hop, followed: Int?) {
   if @hops.any(other => other.write == hop.write) { return }
   if @hops.find_where(other => other.write == followed) is some(index) { @hops.truncate(index + 1) }
   @hops.push(hop)
+}
+
+// Whether the lower row's value fed the upper's, or was used to look it up.
+spec fn explains(writes: [Write], upper: Hop, lower: Hop) -> Bool {
+  working = writes.get(upper.write)?.working else return false
+  (any term in working.terms { term is :reading(input) and input.write == lower.write })
+    or any picker in working.pickers { picker.write == lower.write }
+}
+
+// The rows as they're drawn, where only those of one chain are joined.
+pub fn Trail.chains(self, writes: [Write]) -> List<List<Hop>> {
+  // Every hop is drawn once, in order.
+  claim result.flat_map(chain => chain) == @hops
+  claim every chain in result { chain.size > 0 }
+
+  // Two rows are joined exactly when the lower explains the upper.
+  claim every chain in result {
+    every row in 1..chain.size { explains(writes, chain[row - 1], chain[row]) }
+  }
+
+  claim every next in 1..result.size {
+    result[next - 1].last() is some(upper) and not explains(writes, upper, result[next][0])
+  }
+
+  if @hops.is_empty() { [] } else { [@hops] }
 }

@@ -1,25 +1,34 @@
-// The chain of values that has been followed so far.
+// The chains of values that have been followed so far.
+import ../debugger/trail { Hop }
 import ../state/session
 import ../state/workspace
 import ./chips { ValueText }
 
 pub view TrailList() {
-  first = session.trail.hops.first() else return
+  if session.trail.hops.is_empty() { return }
 
   <section class="trail" aria-label="Your trail">
     <header>
       <h2>"Your trail"</h2>
       <button class="ghost small" on.click={session.clear_trail()}>"Clear"</button>
     </header>
-    <ol>
-      <li>
-        <button class="plain" aria-label="Where you started" on.click={session.go_to(first.from)}>
-          "Where you started" <small>"step {first.from.with_commas()}"</small>
-        </button>
-      </li>
-      for hop in session.trail.hops { <Crumb id={hop.write}/> }
-    </ol>
+    for hops in session.trail.chains(workspace.recording.ledger.writes) key hops[0].write {
+      <Chain hops={hops}/>
+    }
   </section>
+}
+
+view Chain(hops: [Hop]) {
+  start = hops[0].from
+
+  <ol>
+    <li>
+      <button class="plain" aria-label="Where you started" on.click={session.go_to(start)}>
+        "Where you started" <small>"step {start.with_commas()}"</small>
+      </button>
+    </li>
+    for hop in hops { <Crumb id={hop.write}/> }
+  </ol>
 }
 
 view Crumb(id: Int) {
