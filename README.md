@@ -23,8 +23,6 @@ only been tried in Chromium.
   `:unsent` area wouldn't, but what's already saved would have to be moved there.
 - **Should a list be drawn while no variable holds it?** One that a call has just returned shows only
   as "list 4" until it's stored.
-- **Should a value that's clicked after stepping begin a new trail?** It's added to the old one, even
-  if it didn't feed the value before it.
 
 ## Using it
 
@@ -44,6 +42,9 @@ only been tried in Chromium.
 - A breakpoint is hit as its line begins, and not again when a call in that line returns. A
   condition can use `len` but no other function, and can't make a list. If it can't be checked, as
   when its variable has no value yet, it doesn't stop, and the page says why.
+- A row of the trail is joined to the one above only if it fed that value or is under its "Looked up
+  with". Any other row begins a new chain, whose "Where you started" leads to the step where that
+  row was clicked.
 - A parameter's origin is the call that passed it. Writing the same value again is still a write.
 - A copy's slots and length are fed by the original's. A printed `[]` leads to the line that left it
   empty, and a line of output spells out about 200 of its lists' items.
@@ -108,6 +109,11 @@ its call and its name. Reading a value is the same lookup as finding its origin.
 - Only tested, by examples: what an input is called, a crash's clues, where a printed value leads,
   and which call a name in the listing belongs to.
 
+**Two rows of the trail are joined exactly when the lower fed the upper or was used to look it up.**
+
+- Proved, of the inputs and lookups that the interpreter noted: the chains that are handed to the
+  page have every row once, in order, and join just those rows (debugger/trail.stet).
+
 **No run makes more than 250,000 writes.** That's proved (running/statements.stet). The limits on
 steps and calls, and that a run isn't cut off too soon, are only tested.
 
@@ -135,4 +141,4 @@ tooltips and shortcuts. It leaves these:
 - code_view's `Code` and `Lines`, which have no place for breakpoints in the gutter or for names
   that can be clicked. The editor can't be taught Pebble either, so it borrows Python's colors.
 - data_table, since the stack and the lists are drawings, with nothing to sort or filter.
-- tree_view, since the calls are drawn against time, and the trail is a single chain.
+- tree_view, since the calls are drawn against time, and the trail's chains don't branch.

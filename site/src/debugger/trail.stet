@@ -25,20 +25,41 @@ spec fn explains(writes: [Write], upper: Hop, lower: Hop) -> Bool {
     or any picker in working.pickers { picker.write == lower.write }
 }
 
+fn was_read(writes: [Write], upper: Hop, lower: Hop) -> Bool {
+  claim result == explains(writes, upper, lower)
+
+  writes[upper.write].working.readings().any(reading => reading.write == lower.write)
+}
+
+// Two rows are joined exactly when the lower explains the upper.
+spec fn are_rightly_joined(writes: [Write], chains: [List<Hop>]) -> Bool {
+  every index, chain in chains {
+    chain.size > 0
+      and (every row in 1..chain.size { explains(writes, chain[row - 1], chain[row]) })
+      and (if index > 0 and chains[index - 1].last() is some(upper) {
+        not explains(writes, upper, chain[0])
+      })
+  }
+}
+
 // The rows as they're drawn, where only those of one chain are joined.
 pub fn Trail.chains(self, writes: [Write]) -> List<List<Hop>> {
   // Every hop is drawn once, in order.
   claim result.flat_map(chain => chain) == @hops
-  claim every chain in result { chain.size > 0 }
+  claim are_rightly_joined(writes, result)
 
-  // Two rows are joined exactly when the lower explains the upper.
-  claim every chain in result {
-    every row in 1..chain.size { explains(writes, chain[row - 1], chain[row]) }
+  var chains = List<List<Hop>>()
+  for index, hop in @hops {
+    invariant chains.flat_map(chain => chain) == @hops[..index]
+    invariant are_rightly_joined(writes, chains)
+    invariant chains.last()?.last() == @hops[..index].last()
+
+    if index > 0 and was_read(writes, @hops[index - 1], hop) {
+      chains[chains.size - 1].push(hop)
+    } else {
+      chains.push([hop])
+    }
   }
 
-  claim every next in 1..result.size {
-    result[next - 1].last() is some(upper) and not explains(writes, upper, result[next][0])
-  }
-
-  if @hops.is_empty() { [] } else { [@hops] }
+  chains
 }

@@ -1,6 +1,7 @@
 header { display: flex; align-items: center; justify-content: space-between }
 
 ol { margin: 0 0 0 5px; padding: 0; border-left: 2px solid var(--followed-soft); list-style: none }
+ol + ol { margin-top: 14px }
 li { margin: 0 }
 
 li button { position: relative; display: flex; align-items: baseline; justify-content: space-between; gap: 12px; width: 100%; min-height: 0; padding: 3px 8px 3px 14px; border-radius: 0 6px 6px 0; overflow-wrap: anywhere; cursor: pointer }

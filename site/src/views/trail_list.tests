@@ -36,3 +36,21 @@ test "a value that didn't feed the row above begins a chain of its own" {
   expect shown(tab, ".trail li button:not(.crumb), .crumb .value")
     == "Whereyoustartedstep5 c=6 a=1 Whereyoustartedstep5 b=2"
 }
+
+test "a value that chose a slot is joined, and each chain leads back to its own click" {
+  tab = open_program("b = 2; i = 0; xs = [7]; y = xs[i]; print(y)")
+  tab.click("Printed: 7")
+  _ = follow(tab, "i: 0")
+  for button in ["Step into", "b: 2"] { tab.click(button) }
+  expect shown(tab, ".trail ol:first-of-type .value") == "y=7 i=0"
+  for (chain, position) in [(1, "6"), (2, "3")] {
+    tab.click(css(".trail ol:nth-of-type({chain}) [aria-label='Where you started']"))
+    expect shown(tab, "#position b") == position
+  }
+}
+
+test "an input is joined even if it's clicked after stepping" {
+  tab = open_program("a = 1; c = a + 5; print(c)")
+  for button in ["Printed: 6", "Run", "a: 1"] { tab.click(button) }
+  expect tab.count(css(".trail ol")) == 1 and shown(tab, ".crumb .value") == "c=6 a=1"
+}
