@@ -1,4 +1,5 @@
-import test_tabs { css, open_tab }
+import test_tabs { BrowserTab, css, open_tab }
+import ../app { open_program }
 
 with test_tabs
 
@@ -14,4 +15,49 @@ test "a long program scrolls to its current line" {
   tab = open_tab("/#twins")
   tab.click("Back into")
   expect tab.bounding_box(css("#gutter-41")).overlaps(tab.bounding_box(css(".listing")))
+}
+
+// Whether none of these boxes cuts off the part's top or bottom. Scrolling rounds to a pixel.
+fn is_within(tab: BrowserTab, part: Str, boxes: [Str]) -> Bool {
+  inner = tab.bounding_box(css(part))
+  boxes
+    .map(selector => tab.bounding_box(css(selector)))
+    .all(outer => inner.y > outer.y - 1.0 and inner.y + inner.height < outer.y + outer.height + 1.0)
+}
+
+pub fn expect_row_and_working_in_sight(tab: BrowserTab) {
+  row = ".crumb[aria-current=true]"
+  expect is_within(tab, row, [".trail", "#step", "main"])
+  expect not tab.bounding_box(css(row)).overlaps(tab.bounding_box(css(".trail h2")))
+  for part in [".working h3", ".formula > :first-child"] {
+    expect is_within(tab, part, ["#workings", "#step", "main"])
+  }
+}
+
+test "the current row and its working are in sight, whatever the window and the way there" {
+  set_time_limit(5m)
+  (width, height) = each((1280, 800), (960, 640), (360, 700))
+
+  // The second working is taller than the panel.
+  tab = open_program(
+    "s = 0; for i in 1 to 40; s = s + i{each("", " + 0".repeat(100))}; end; print(s)"
+  )
+  tab.resize(width, height)
+  input = css(".formula [aria-label^='s:']")
+  tab.click("Printed: 820")
+  for _ in 0..14 {
+    tab.click(input)
+    expect_row_and_working_in_sight(tab)
+  }
+
+  // These go to rows that the trail already has, at its top and then at its bottom.
+  for button in ["Run", "Printed: 820"] { tab.click(button) }
+  expect_row_and_working_in_sight(tab)
+  tab.click(css(".trail li:last-child button"))
+  for button in ["Edit", "Discard changes"] { tab.click(button) }
+  expect_row_and_working_in_sight(tab)
+
+  // The panels are drawn afresh in the other layout.
+  tab.resize(if width < 960 { 1280 } else { 800 }, height)
+  expect_row_and_working_in_sight(tab)
 }

@@ -1,5 +1,6 @@
 import test_tabs { BrowserTab, css, open_tab }
 import ../app { current_line, open_program, shown }
+import ./layout { expect_row_and_working_in_sight }
 import ./step { follow }
 
 with test_tabs
@@ -55,22 +56,13 @@ test "an input is joined even if it's clicked after stepping" {
   expect tab.count(css(".trail ol")) == 1 and shown(tab, ".crumb .value") == "c=6 a=1"
 }
 
-// Follows a loop's total back through `rounds` of its forty rounds.
-fn long_trail(width: Int, height: Int, rounds: Int) -> BrowserTab {
-  tab = open_program("s = 0; for i in 1 to 40; s = s + i; end; print(s)")
-  tab.resize(width, height)
-  tab.click("Printed: 820")
-  for _ in 0..rounds { tab.click(css(".formula [aria-label^='s:']")) }
-  tab
-}
-
 test "a loop's rows give their steps, and the last is in sight with its working" {
   set_time_limit(120s)
-  tab = long_trail(1280, 800, 20)
+  tab = open_program("s = 0; for i in 1 to 40; s = s + i; end; print(s)")
+  tab.resize(1280, 800)
+  tab.click("Printed: 820")
+  for _ in 0..20 { tab.click(css(".formula [aria-label^='s:']")) }
   expect shown(tab, ".formula b") == "190 20"
-  for part in [".formula", ".crumb[aria-current=true]"] {
-    expect tab.bounding_box(css(part)).overlaps(tab.bounding_box(css("#step")))
-  }
-
+  expect_row_and_working_in_sight(tab)
   expect shown(tab, ".crumb[aria-current=true]") == "s=210line3,inmainprogramstep41"
 }
