@@ -44,7 +44,7 @@ only been tried in Chromium.
   when its variable has no value yet, it doesn't stop, and the page says why.
 - A row of the trail is joined to the one above only if it fed that value or is under its "Looked up
   with". Any other row begins a new chain, whose "Where you started" leads to the step where that
-  row was clicked.
+  row was clicked. Each row gives its step, and the current one stays in sight with its working.
 - A parameter's origin is the call that passed it. Writing the same value again is still a write.
 - A copy's slots and length are fed by the original's. A printed `[]` leads to the line that left it
   empty, and a line of output spells out about 200 of its lists' items.

@@ -31,20 +31,23 @@ const step_rows = [Pane { label: "Output", size: 116 }, Pane { label: "This step
 const memory_rows = [Pane { label: "Call stack" }, Pane { label: "Lists", size: 220 }]
 
 pub view Debugger() {
+  live is_narrow = @window_width < least_width_for_panes
+
   task keep_in_view {
-    restart on session.position, session.followed
+    restart on session.position, session.followed, @is_narrow
 
     if session.step.line > 0 { Window.scroll_into_view("gutter-{session.step.line}") }
 
     // The answer to a click mustn't be left scrolled out of sight.
-    if session.followed is not none {
+    if session.followed is some(write) {
       Window.scroll("frames", 0, 0)
       Window.scroll("workings", 0, 0)
+      Window.scroll_into_view("crumb-{write}")
       Window.scroll_into_view("step")
     }
   }
 
-  if @window_width < least_width_for_panes {
+  if @is_narrow {
     <div class="one-column">
       <OutputPanel/><StepPanel/><ProgramPanel/><StackPanel/><ListsPanel/>
     </div>

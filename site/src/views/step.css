@@ -1,6 +1,7 @@
 #step { outline: none }
 
-.step { display: flex; flex-direction: column; gap: 10px }
+/* It takes only the room that it needs, and leaves the rest to the trail. */
+.step { flex: 0 1 auto; display: flex; flex-direction: column; gap: 10px }
 
 p, h3 { margin: 0 }
 code { padding: 0; border: 0; background: none; font-size: 0.95em; font-weight: 600; overflow-wrap: anywhere }

@@ -32,8 +32,8 @@ pub view StepPanel() {
           for write in session.explanation.writes { <Working id={write}/> }
         }
       }
-      <TrailList/>
     </div>
+    <TrailList/>
   </section>
 }
 

@@ -1,6 +1,10 @@
-header { display: flex; align-items: center; justify-content: space-between }
+/* It scrolls apart from the working, and has room for two rows however tall that is. */
+.trail { flex: 1 0 92px; display: flex; flex-direction: column; min-height: 0 }
+.chains { overflow: auto; padding: 0 14px 6px; scroll-padding: 6px }
 
-ol { margin: 0 0 0 5px; padding: 0; border-left: 2px solid var(--followed-soft); list-style: none }
+header { display: flex; align-items: center; justify-content: space-between; padding: 0 14px }
+
+ol { margin: 0 0 0 5px; padding: 0; border-left: 2px solid var(--followed); list-style: none }
 ol + ol { margin-top: 14px }
 li { margin: 0 }
 
@@ -12,4 +16,6 @@ li button[aria-current="true"] { background: var(--followed-soft); color: var(--
 li button[aria-current="true"]::before { background: var(--followed) }
 
 .value { font: 13px/20px var(--mono) }
-small { color: var(--muted-foreground); text-align: right }
+small, .when { color: var(--muted-foreground); font-size: 12px }
+small { flex: 1 0 30%; text-align: right }
+.when { white-space: nowrap }

@@ -12,9 +12,11 @@ pub view TrailList() {
       <h2>"Your trail"</h2>
       <button class="ghost small" on.click={session.clear_trail()}>"Clear"</button>
     </header>
-    for hops in session.trail.chains(workspace.recording.ledger.writes) key hops[0].write {
-      <Chain hops={hops}/>
-    }
+    <div class="chains">
+      for hops in session.trail.chains(workspace.recording.ledger.writes) key hops[0].write {
+        <Chain hops={hops}/>
+      }
+    </div>
   </section>
 }
 
@@ -24,7 +26,7 @@ view Chain(hops: [Hop]) {
   <ol>
     <li>
       <button class="plain" aria-label="Where you started" on.click={session.go_to(start)}>
-        "Where you started" <small>"step {start.with_commas()}"</small>
+        "Where you started" <span class="when">"step {start.with_commas()}"</span>
       </button>
     </li>
     for hop in hops { <Crumb id={hop.write}/> }
@@ -35,10 +37,11 @@ view Crumb(id: Int) {
   write = workspace.recording.ledger.writes.get(id) else return
   step = workspace.recording.steps[write.step]
 
-  <li>
+  <li id="crumb-{id}">
     <button class="plain crumb" aria-current={session.followed == id} on.click={session.follow(id)}>
       <span class="value">"{write.label} = " <ValueText value={write.value}/></span>
       <small>"line {step.line}, in {workspace.recording.calls[step.call].title}"</small>
+      <span class="when">"step {write.step.with_commas()}"</span>
     </button>
   </li>
 }
