@@ -113,6 +113,9 @@ its call and its name. Reading a value is the same lookup as finding its origin.
 
 - Proved, of the inputs and lookups that the interpreter noted: the chains that are handed to the
   page have every row once, in order, and join just those rows (debugger/trail.stet).
+- Proved: a click on a new value adds its row, and drops only the rows below the current one, however
+  long the trail is. A click on a value that has a row changes none.
+- Only tested: that the current row and its working are in sight, in three sizes of window.
 
 **No run makes more than 250,000 writes.** That's proved (running/statements.stet). The limits on
 steps and calls, and that a run isn't cut off too soon, are only tested.

@@ -13,6 +13,20 @@ pub fn Trail.new() -> Trail { Trail { hops: [] } }
 
 // `followed` is the write that they're at, if any. A new turn from there drops the old one.
 pub fn Trail.add(edit self, hop: Hop, followed: Int?) {
+  spec before = old @hops
+  spec is_known = any other in before { other.write == hop.write }
+  claim if is_known { @hops == before }
+  claim every at, other in before {
+    if not is_known and other.write == followed { @hops == before[..at + 1] + [hop] }
+  }
+
+  claim if not is_known and (every other in before { other.write != followed }) {
+    @hops == before + [hop]
+  }
+
+  // However long a chain grows, someone who goes on from its end loses none of it.
+  claim if before.last()?.write == followed { every other in before { @hops.has(other) } }
+
   if @hops.any(other => other.write == hop.write) { return }
   if @hops.find_where(other => other.write == followed) is some(index) { @hops.truncate(index + 1) }
   @hops.push(hop)

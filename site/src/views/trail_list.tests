@@ -56,7 +56,7 @@ test "an input is joined even if it's clicked after stepping" {
   expect tab.count(css(".trail ol")) == 1 and shown(tab, ".crumb .value") == "c=6 a=1"
 }
 
-test "a loop's rows give their steps, and the last is in sight with its working" {
+test "a loop's rows are all kept with their steps, and the last is in sight with its working" {
   set_time_limit(120s)
   tab = open_program("s = 0; for i in 1 to 40; s = s + i; end; print(s)")
   tab.resize(1280, 800)
@@ -65,4 +65,9 @@ test "a loop's rows give their steps, and the last is in sight with its working"
   expect shown(tab, ".formula b") == "190 20"
   expect_row_and_working_in_sight(tab)
   expect shown(tab, ".crumb[aria-current=true]") == "s=210line3,inmainprogramstep41"
+
+  rounds = List.filled_by(21, row => 40 - row)
+  expect tab.count(css(".trail ol")) == 1
+  expect shown(tab, ".crumb .value") == rounds.map(i => "s={i * (i + 1) / 2}").join(" ")
+  expect shown(tab, ".crumb .when") == rounds.map(i => "step{2 * i + 1}").join(" ")
 }
