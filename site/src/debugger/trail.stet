@@ -25,7 +25,9 @@ pub fn Trail.add(edit self, hop: Hop, followed: Int?) {
   }
 
   // However long a chain grows, someone who goes on from its end loses none of it.
-  claim if before.last()?.write == followed { every other in before { @hops.has(other) } }
+  claim if before.last()?.write == followed {
+    every other in before { @hops.has(other) }
+  }
 
   if @hops.any(other => other.write == hop.write) { return }
   if @hops.find_where(other => other.write == followed) is some(index) { @hops.truncate(index + 1) }

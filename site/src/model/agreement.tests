@@ -64,15 +64,6 @@ fn shown_lists(recording: Recording, position: Int) -> Map<Int, PlainList> {
   lists
 }
 
-fn add_reachable(edit found: Map<Int, PlainList>, pause: Pause, stamps: [Stamp]) {
-  for stamp in stamps {
-    if stamp.value is :list(list) and not found.has(list) {
-      found[list] = pause.lists[list]
-      add_reachable(edit found, pause, pause.lists[list].slots)
-    }
-  }
-}
-
 fn compare_steps(source: Str) {
   (recording, model) = (recorded(source), plain_run(source))
   expect recording.steps.map(step => step.kind) == model.pauses.map(pause => pause.kind)
@@ -80,13 +71,7 @@ fn compare_steps(source: Str) {
     expect shown_frames(recording, position) == pause.frames.reversed()
     expect recording.steps[position].depth == pause.frames.size - 1
     expect recording.output.count(line => line.step < position) == pause.lines_printed
-
-    var reachable = Map<Int, PlainList>()
-    for frame in pause.frames {
-      add_reachable(edit reachable, pause, frame.variables.values())
-    }
-
-    expect shown_lists(recording, position) == reachable
+    expect shown_lists(recording, position) == pause.lists_from(pause.variable_values())
   }
 }
 

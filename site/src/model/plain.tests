@@ -28,6 +28,23 @@ pub data Pause {
   lines_printed: Int,
 }
 
+// The lists among these values that exist by now, and all those inside them.
+pub fn Pause.lists_from(self, take values: List<Value>) -> Map<Int, PlainList> {
+  var found = Map<Int, PlainList>()
+  while values.pop() is some(value) {
+    if value is :list(list) and list < @lists.size and not found.has(list) {
+      found[list] = @lists[list]
+      values += @lists[list].slots.map(slot => slot.value)
+    }
+  }
+
+  found
+}
+
+pub fn Pause.variable_values(self) -> List<Value> {
+  @frames.flat_map(frame => frame.variables.map((_, stamp) => stamp.value))
+}
+
 pub data PlainRun {
   functions: Map<Text, Function>,
   frames: List<PlainFrame> = [PlainFrame { call: 0 }],
