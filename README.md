@@ -21,8 +21,6 @@ only been tried in Chromium.
   leads back to them.
 - **Should saves outlast a crash?** A browser that's killed can lose its last minute of them. Stet's
   `:unsent` area wouldn't, but what's already saved would have to be moved there.
-- **Should a list be drawn while no variable holds it?** One that a call has just returned shows only
-  as "list 4" until it's stored.
 
 ## Using it
 
@@ -45,6 +43,10 @@ only been tried in Chromium.
 - A row of the trail is joined to the one above only if it fed that value or is under its "Looked up
   with". Any other row begins a new chain, whose "Where you started" leads to the step where that
   row was clicked. Each row gives its step, and the current one stays in sight with its working.
+- Lists draws each list that a variable reaches, and each that This step shows by number and that
+  already exists, with the lists inside it. The trail's rows don't count. Each is drawn once, as it
+  is before the step, and one that no variable reaches says so and comes first. "Show more lists"
+  holds back those past the first 40 in reach or inside, but never one that This step shows.
 - A parameter's origin is the call that passed it. Writing the same value again is still a write.
 - A copy's slots and length are fed by the original's. A printed `[]` leads to the line that left it
   empty, and a line of output spells out about 200 of its lists' items.
@@ -116,6 +118,14 @@ its call and its name. Reading a value is the same lookup as finding its origin.
 - Proved: a click on a new value adds its row, and drops only the rows below the current one, however
   long the trail is. A click on a value that has a row changes none.
 - Only tested: that the current row and its working are in sight, in three sizes of window.
+
+**Every existing list that This step shows by number is drawn, and each slot leads to its latest
+write.**
+
+- Proved: given the values that a step shows, each existing list among them is handed to the page,
+  however many others there are (debugger/drawn_lists.stet). Its slots' origins are proved as above.
+- Only tested: which values those are, by reading the screen at each step. Also, against the plain
+  interpreter, that inner lists are drawn, that none is drawn twice, and which have no names.
 
 **No run makes more than 250,000 writes.** That's proved (running/statements.stet). The limits on
 steps and calls, and that a run isn't cut off too soon, are only tested.

@@ -79,3 +79,16 @@ pub fn distinct(readings: [Reading]) -> List<Reading> {
 pub fn returned_call(recording: Recording, position: Int) -> Int? {
   if recording.steps[position].kind == :resume { recording.steps[position - 1].call } else { none }
 }
+
+// The writes whose values "This step" shows.
+pub fn shown_writes(recording: Recording, position: Int, followed: Int?) -> List<Int> {
+  Explanation { writes, inputs, pickers } = explain(recording, position, followed)
+  var shown = writes + (inputs + pickers).map(reading => reading.write)
+  if followed is none
+      and returned_call(recording, position) is some(call)
+      and memory_at(recording, position).origin(:returned(call)) is some(answer) {
+    shown.insert(0, answer)
+  }
+
+  shown
+}

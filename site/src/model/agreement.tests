@@ -1,7 +1,8 @@
 // Compares the recordings of random programs with the plain model's runs.
 import ../cases/cases
-import ../debugger/explanation { explain }
-import ../debugger/inspection { Holder, lists_in_reach, memory_at, slots, stack }
+import ../debugger/drawn_lists { lists_to_draw }
+import ../debugger/explanation { explain, shown_writes }
+import ../debugger/inspection { Holder, KnownList, lists_in_reach, memory_at, slots, stack }
 import ../history/recording { Recording }
 import ../running/statements { recorded, recorded_within }
 import ./plain { Made, Pause, PlainFrame, PlainList, Stamp, plain_run }
@@ -52,8 +53,12 @@ fn shown_frames(recording: Recording, position: Int) -> List<PlainFrame> {
 }
 
 fn shown_lists(recording: Recording, position: Int) -> Map<Int, PlainList> {
+  contents(recording, position, lists_in_reach(recording, position, stack(recording, position)))
+}
+
+fn contents(recording: Recording, position: Int, drawn: [KnownList]) -> Map<Int, PlainList> {
   var lists = Map<Int, PlainList>()
-  for known in lists_in_reach(recording, position, stack(recording, position)) {
+  for known in drawn {
     length = memory_at(recording, position).origin(:length(known.list)) else panic("no length")
     lists[known.list] = PlainList {
       slots: held(recording, slots(recording, position, known.list, Int.max_value())).values(),
@@ -77,6 +82,27 @@ fn compare_steps(source: Str) {
 
 test "each step shows the model's frames and lists, with the same origins" (seed: Int) {
   compare_steps(random_program(seed))
+}
+
+test "a step's lists are drawn once each, as the model has them, named if in reach" (
+  seed: Int,
+  drawn_limit: u8,
+) {
+  source = random_program(seed)
+  (recording, limit) = (recorded(source), Int(drawn_limit) % 16)
+  for position, pause in plain_run(source).pauses {
+    shown = shown_writes(recording, position, none)
+    values = shown.map(write => recording.ledger.writes[write].value)
+    in_reach = pause.lists_from(pause.variable_values())
+    expected = pause.lists_from(values + pause.variable_values())
+
+    drawn = lists_to_draw(recording, position, stack(recording, position), shown, limit)
+    found = contents(recording, position, drawn.lists)
+    expect found.size == drawn.lists.size and found.all((list, held) => expected.get(list) == held)
+    expect drawn.lists.all(known => known.names.is_empty() != in_reach.has(known.list))
+    expect found.size >= min(limit, expected.size)
+      and drawn.has_more == (found.size < expected.size)
+  }
 }
 
 test "a run that's cut off at any write still shows its last steps" (seed: Int, effort: u16) {

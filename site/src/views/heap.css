@@ -3,6 +3,7 @@
 .known-list header { display: flex; align-items: center; gap: 8px; margin-bottom: 5px }
 
 h3 { margin: 0; font: 13px var(--mono) }
+h3.note { font-family: inherit }
 
 ol { display: flex; flex-wrap: wrap; align-items: start; gap: 4px 2px; margin: 0; padding: 0; list-style: none }
 

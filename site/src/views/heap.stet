@@ -1,4 +1,6 @@
 // The lists, which are drawn apart from the stack because several variables can share one.
+import ../debugger/drawn_lists { lists_to_draw }
+import ../debugger/explanation { shown_writes }
 import ../debugger/inspection { KnownList }
 import ../state/session
 import ../state/workspace
@@ -9,14 +11,15 @@ const batch = 40
 
 pub view ListsPanel() {
   var limit = batch
-  live lists = inspection.lists_in_reach(workspace.recording, session.position, session.frames)
+  live shown = shown_writes(workspace.recording, session.position, session.followed)
+  live drawn = lists_to_draw(workspace.recording, session.position, session.frames, @shown, @limit)
 
   <section class="panel" aria-label="Lists">
     <header><h2>"Lists"</h2></header>
     <div class="panel-body lists">
-      for known in @lists[..min(@limit, @lists.size)] { <ListView known={known}/> }
-      if @lists.is_empty() { <p class="note">"No variable holds a list just now."</p> }
-      if @lists.size > @limit {
+      for known in @drawn.lists { <ListView known={known}/> }
+      if @drawn.lists.is_empty() { <p class="note">"No variable holds a list just now."</p> }
+      if @drawn.has_more {
         <button class="small" on.click={@limit *= 4}>"Show more lists"</button>
       }
     </div>
@@ -32,7 +35,11 @@ view ListView(known: KnownList) {
   <div class="known-list">
     <header>
       <ValueText value={:list(known.list)}/>
-      <h3>{known.names.join(", ")}</h3>
+      if known.names.is_empty() {
+        <h3 class="note">"No variable reaches it"</h3>
+      } else {
+        <h3>{known.names.join(", ")}</h3>
+      }
     </header>
     <ol>
       for slot in inspection.slots(workspace.recording, session.position, known.list, @limit) {

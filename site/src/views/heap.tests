@@ -75,7 +75,7 @@ test "a list that This step shows is drawn however many others there are" {
   expect list_numbers(tab, ".known-list header") == [62, 61] + List.filled_by(40, list => list)
 
   for _ in 0..3 { tab.click("Back into") }
-  expect list_numbers(tab, "#workings") == [0, 60]
+  expect list_numbers(tab, "#workings") == [60, 0]
   expect list_numbers(tab, ".known-list header").has(60)
   tab.click("Show more lists")
   expect list_numbers(tab, ".known-list header") == List.filled_by(61, list => list)
