@@ -96,3 +96,13 @@ test "values that are made while a recursion unwinds count toward the limit" {
   expect outcome("{function}; xs = []; for i in 1 to 3000; push(xs, i); end; ys = f(100, xs)")
     .starts_with("The program made more values")
 }
+
+test "a correct recursion that's cut off is told how to take less room, and that works" {
+  (head, tail) = ("def j(n); if n == 1; return 1; end", "end; print(j(100))")
+  message = outcome("{head}; return (j(n - 1) + 3 - 1) % n + 1; {tail}")
+  for part in [" 92 calls", "may just be too big", "on a line of its own"] {
+    expect message.contains(part)
+  }
+
+  expect outcome("{head}; r = j(n - 1); return (r + 3 - 1) % n + 1; {tail}") == "91"
+}
