@@ -14,9 +14,6 @@ only been tried in Chromium.
 
 ## Questions for the owner
 
-- **Should every recursion get its 200 calls?** Code may nest 550 deep over all the calls, to spare
-  the browser's stack. So a function that ends in `return (n + f(n - 1)) % 1000` is stopped at 137,
-  and asked whether it never ends. Lifting that takes an interpreter with a stack of its own.
 - **Should changes to a shared program be listed under Programs?** They're saved, but only its link
   leads back to them.
 - **Should saves outlast a crash?** A browser that's killed can lose its last minute of them. Stet's
@@ -53,7 +50,10 @@ only been tried in Chromium.
 - Lists are shared, and a function sees only its own variables. Numbers have 64 bits, an overflow
   stops the program, and division rounds toward zero.
 - A run is cut off at 20,000 steps or 200 nested calls, or sooner if it makes a great many values or
-  its calls are nested in much other code. What had run can still be debugged.
+  its calls are nested in much other code. What had run can still be debugged. The message says
+  which limit was met, and that the program may never end or may just be too big for this page. For
+  nested code, it also gives the number of calls reached, and says that a call on a line of its own,
+  inside fewer blocks, takes less room.
 - A program opens at the end of its run, where a wrong answer shows. After an edit, breakpoints move
   with their lines, which are known by their text. A line that's both moved and changed may lose its
   breakpoint.

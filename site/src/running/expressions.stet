@@ -1,6 +1,7 @@
 // Works out an expression, which may call the program's functions.
 import ../history/writes { Problem }
 import ../language/syntax { Builtin, Expression, Function }
+import ./limits { cut_off }
 import ./lists
 import ./machine { Machine }
 import ./meaning { only_reads, value_of }
@@ -88,7 +89,7 @@ pub fn call(
 fn call_function(edit machine: Machine, function: Function, arguments: [Traced]) -> Traced?
     fails Problem | TooDeep {
   if machine.recorder.calls[machine.call()].depth >= max_call_depth {
-    fail Problem { message: "The calls are {max_call_depth} deep. Does a recursion never end?" }
+    fail cut_off(:calls(max_call_depth))
   }
 
   title = "{function.name}({arguments.map(argument_text).join(", ")})"

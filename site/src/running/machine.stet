@@ -2,6 +2,7 @@
 import ../history/recording { Printed, Recorder, Recording }
 import ../history/writes { Cell, Problem, Write }
 import ../language/syntax { Program }
+import ./limits { cut_off }
 import ./memory { Memory }
 import ./operators { Traced }
 
@@ -34,6 +35,9 @@ pub fn Machine.call(self) -> Int { @recorder.running }
 
 pub fn Machine.line(self) -> Int { @recorder.steps[@recorder.position()].line }
 
+// How many calls the latest step is inside.
+pub fn Machine.depth(self) -> Int { @recorder.steps[@recorder.position()].depth }
+
 pub fn Machine.begin_line(edit self, line: Int) {
   @need_room_for_step()
   @recorder.begin_line(line)
@@ -58,22 +62,14 @@ pub fn Machine.resume_caller(edit self) {
 }
 
 fn Machine.need_room_for_step(self) {
-  if @recorder.position() >= max_steps {
-    fail Problem {
-      message: "The program was stopped after {max_steps.with_commas()} steps. Does a loop never end?",
-    }
-  }
+  if @recorder.position() >= max_steps { fail cut_off(:steps(max_steps)) }
 }
 
 pub fn Machine.is_spent(self) -> Bool { @effort > max_effort }
 
 pub fn Machine.spend(edit self, effort: Size) {
   @effort += effort
-  if @is_spent() {
-    fail Problem {
-      message: "The program made more values than can be remembered. Does a loop never end?",
-    }
-  }
+  if @is_spent() { fail cut_off(:values) }
 }
 
 // Returns the id of the write.

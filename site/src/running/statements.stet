@@ -3,6 +3,7 @@ import ../history/recording { Printed, Recording }
 import ../history/writes { Problem }
 import ../language/syntax { Expression, PrintItem, Program, Statement }
 import ./expressions { evaluate }
+import ./limits { cut_off }
 import ./lists
 import ./machine { Machine }
 import ./operators { Traced, combine, literal }
@@ -23,7 +24,7 @@ fn run_main(edit machine: Machine, main: [Statement]) -> Problem? {
   _ = run_block(edit machine, main) catch failure {
     return match failure {
       Problem(problem) => problem
-      TooDeep(_) => Problem { message: "The calls are too deep. Does a recursion never end?" }
+      TooDeep(_) => cut_off(:nesting(machine.depth()))
     }
   }
 

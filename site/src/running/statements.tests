@@ -82,19 +82,20 @@ test "a line is resumed after each of its calls" {
 test "a runaway program is cut off" {
   set_time_limit(120s)
   expect outcome("while true; end")
-    == "The program was stopped after 20,000 steps. Does a loop never end?"
-  expect outcome("def f(); f(); end; f()") == "The calls are 200 deep. Does a recursion never end?"
+    == "The program met the limit of 20,000 steps. It may never end, or it may just be too big for this page."
+  expect outcome("def f(); f(); end; f()")
+    == "The program met the limit of 200 nested calls. It may never end, or it may just be too big for this page."
   expect outcome("a = []; while true; push(a, 1); a = copy(a); end")
-    .starts_with("The program made more values")
+    .starts_with("The program met the limit on values")
   expect outcome("def f(); return {"-".repeat(200)}f(); end; f()")
-    .starts_with("The calls are too deep.")
+    .starts_with("The program met the limit on nested code")
 }
 
 test "values that are made while a recursion unwinds count toward the limit" {
   set_time_limit(120s)
   function = "def f(n, xs); if n == 0; return xs; end; return copy(f(n - 1, xs)); end"
   expect outcome("{function}; xs = []; for i in 1 to 3000; push(xs, i); end; ys = f(100, xs)")
-    .starts_with("The program made more values")
+    .starts_with("The program met the limit on values")
 }
 
 test "a correct recursion that's cut off is told how to take less room, and that works" {

@@ -8,7 +8,9 @@ test "a loop that never ends can still be debugged" {
   set_time_limit(120s)
   tab = open_tab("/#own")
   run_program(tab, "xs = []; while true; push(xs, len(xs)); print(len(xs)); end")
-  expect tab.is_visible("The program was stopped after 20,000 steps. Does a loop never end?")
+  expect tab.is_visible(
+    "The program met the limit of 20,000 steps. It may never end, or it may just be too big for this page."
+  )
   expect tab.count(css(".known-list .holder")) == 40
   for _ in 0..10 { tab.click("Back into") }
   tab.click("Breakpoint on line 4")
@@ -20,13 +22,13 @@ test "a loop that never ends can still be debugged" {
 test "the browser has room for the deepest and the greediest programs" {
   set_time_limit(120s)
   (source, message) = each(
-    ("def f(n); return 1 + f(n + 1); end; f(0)", "The calls are 200 deep."),
+    ("def f(n); return 1 + f(n + 1); end; f(0)", "The program met the limit of 200 nested calls."),
     (
       "def f(); for i in [1]; while true; return [[f()]]; end; end; end; f()",
-      "The calls are too deep.",
+      "The program met the limit on nested code",
     ),
-    ("a = []; while true; push(a, 1); a = copy(a); end", "The program made more values"),
-    ("a = []; while true; push(a, copy(a)); end", "The program made more values"),
+    ("a = []; while true; push(a, 1); a = copy(a); end", "The program met the limit on values"),
+    ("a = []; while true; push(a, copy(a)); end", "The program met the limit on values"),
   )
   tab = open_tab("/#own")
   run_program(tab, source)
