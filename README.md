@@ -128,7 +128,8 @@ write.**
   interpreter, that inner lists are drawn, that none is drawn twice, and which have no names.
 
 **No run makes more than 250,000 writes.** That's proved (running/statements.stet). The limits on
-steps and calls, and that a run isn't cut off too soon, are only tested.
+steps and calls are only tested, as are the cut-offs' messages, and that ordinary recursion gets its
+200 calls and ordinary arithmetic its 20,000 steps.
 
 The parser, saving, sharing, moving breakpoints, what each button and click passes to the proved
 code, and all that the page draws are only tested. No proof rules out a panic, so indexes are

@@ -1,3 +1,4 @@
+import ../debugger/output { printed_text }
 import ../history/recording { Recording }
 import ../model/programs { random_program }
 import ./statements { recorded, recorded_within }
@@ -44,4 +45,24 @@ test "a run that meets the limit on steps says so, in a loop or a recursion" {
     "def f(n); if n < 2; return n; end; return f(n - 1) + f(n - 2); end; f(20)",
   )
   expect_cut_off(recorded(source), "of 20,000 steps")
+}
+
+test "ordinary recursion gets its 200 calls, and no more" {
+  body = each(
+    "if n == 1; return 1; else; return n + f(n - 1); end",
+    "if n == 1; return 1; end; return f(n - 1) + n",
+    "r = 0; if n > 1; r = f(n - 1); end; return (r + n) % 99999",
+  )
+  expect printed_text(recorded("def f(n); {body}; end; print(f(200))")) == ["20100"]
+  expect_cut_off(recorded("def f(n); {body}; end; print(f(201))"), "of 200 nested calls")
+}
+
+test "ordinary arithmetic gets its 20,000 steps" {
+  set_time_limit(120s)
+  squares = recorded("s = 0; for i in 1 to 9000; s = s + i * i; end; print(s)")
+  expect printed_text(squares) == ["243040501500"] and squares.last_position() == 18_004
+
+  // Its last line is step 20,000, and the finish comes after that.
+  longest = recorded("s = 0; for i in 1 to 9999; s = (s * 31 + i * i) % 1000; end")
+  expect longest.problem is none and longest.last_position() == 20_001
 }
