@@ -1,5 +1,5 @@
-import test_tabs { css, open_tab }
-import ../app { current_line, shown }
+import test_tabs { BrowserTab, css, open_tab }
+import ../app { current_line, open_program, shown }
 import ./editor { run_program }
 import ./step { follow }
 
@@ -97,4 +97,30 @@ test "a shared link opens the same program in another browser" {
   expect shown(friend, ".printed") == "é?42"
   friend.visit(address[..address.size - 4])
   expect friend.is_visible("A damaged link")
+}
+
+// The names that Programs has after "Your own program".
+fn shared_names(tab: BrowserTab) -> List<Text> {
+  tab.click("Programs")
+  names = tab.texts(css("[role=menuitemradio]"))
+  tab.press("escape")
+  expect names[5] == "Your own program"
+  names[6..]
+}
+
+test "a shared program is under Programs for as long as it differs from its link" {
+  set_time_limit(120s)
+  tab = open_program("# Homework 3; print(1)")
+  tab.click("Breakpoint on line 2")
+  expect shared_names(tab) == []
+
+  run_program(tab, "# Homework 3; print(2)")
+  for button in ["Programs", "The evil twin"] { tab.click(button) }
+  tab.reload()
+  expect shared_names(tab) == ["Shared: # Homework 3"]
+  for button in ["Programs", "Shared: # Homework 3"] { tab.click(button) }
+  expect shown(tab, ".printed") == "2" and shown(tab, ".gutter[aria-pressed=true]") == "2"
+
+  for button in ["Restore the original", "Restore"] { tab.click(button) }
+  expect shared_names(tab) == []
 }
