@@ -1,5 +1,6 @@
 import test_tabs { BrowserTab, css, open_tab }
 import ../app { current_line, open_program, shown }
+import ../cases/addresses { shared_address }
 import ./editor { run_program }
 import ./step { follow }
 
@@ -123,4 +124,48 @@ test "a shared program is under Programs for as long as it differs from its link
 
   for button in ["Restore the original", "Restore"] { tab.click(button) }
   expect shared_names(tab) == []
+}
+
+test "whatever address a program was changed at, Programs leads back to the change" {
+  set_time_limit(5m)
+  is_run = each(true, false)
+  (tab, other) = (open_tab("/"), open_tab("/"))
+
+  // After the two links come an old one, two damaged ones, and an address that opens the first
+  // case.
+  var written = List<Text>()
+  for address in [
+    shared_address("print(1)"), shared_address(""), "shared-cHJpbnQoMSk=", "program-cut",
+    "program-%2541%20é#?", "nowhere", "twins", "own",
+  ] {
+    // They all begin alike, so the shared ones have the same name.
+    text = "# Mine\nprint({100 + written.size})"
+    tab.visit("/#{address}")
+    tab.click("Edit")
+    tab.type("Your program", text)
+    if is_run { tab.click("Run it") }
+    written.push(text)
+  }
+
+  var found = List<Text>()
+  for item in 1..=6 + shared_names(other).size {
+    other.click("Programs")
+    other.click(css("[role=menuitemradio]:nth-of-type({item})"))
+    other.click(css("[aria-label=Program] > header button"))
+    found.push(other.value("Your program"))
+  }
+
+  expect found.filter(text => text.starts_with("# Mine")).sorted() == written
+}
+
+test "shared programs that were saved before they were listed are listed too" {
+  tab = open_tab("/")
+  tab.store(
+    :local,
+    "hindsight",
+    `{"documents":{"shared-cHJpbnQoNDIp":{"source":"print(43)","breakpoints":[]}}}`,
+  )
+  tab.reload()
+  for button in ["Programs", "Shared: print(43)"] { tab.click(button) }
+  expect shown(tab, ".printed") == "43" and tab.address() == "/#shared-cHJpbnQoNDIp"
 }
