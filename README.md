@@ -12,13 +12,6 @@ only been tried in Chromium.
     stet prove          # proves the claims
     stet release        # writes the site to site/dist
 
-## Questions for the owner
-
-- **Should changes to a shared program be listed under Programs?** They're saved, but only its link
-  leads back to them.
-- **Should saves outlast a crash?** A browser that's killed can lose its last minute of them. Stet's
-  `:unsent` area wouldn't, but what's already saved would have to be moved there.
-
 ## Using it
 
 - **Follow a value.** Click one in the output, the stack or a list, or click a name in the program.
@@ -59,7 +52,12 @@ only been tried in Chromium.
   breakpoint.
 - A shared link leaves breakpoints out. It has a checksum, so a damaged one is refused. A link that
   begins `#shared-` has none, and opens if what it holds can be parsed.
+- After "Your own program", Programs lists each shared program for as long as its text or draft
+  differs from its link's. Breakpoints don't count, and a damaged link's text counts as empty. Its
+  name is "Shared: " and the first 30 characters of the first nonblank line, trimmed, of its latest
+  text, or else "empty". They're sorted by name, ignoring capitals, and two may have the same one.
 - All of a browser's tabs share one draft of each program, and an open editor follows it.
+- A browser that's killed can lose its last minute of saves.
 
 ## Its rules
 
@@ -126,6 +124,13 @@ write.**
   however many others there are (debugger/drawn_lists.stet). Its slots' origins are proved as above.
 - Only tested: which values those are, by reading the screen at each step. Also, against the plain
   interpreter, that inner lists are drawn, that none is drawn twice, and which have no names.
+
+**Every program that you've changed can be reached from Programs.**
+
+- Proved: of the programs that are saved under a link's address, the menu is handed exactly those
+  whose text or draft differs from what that link opens (cases/shared_work.stet).
+- Only tested: that all other work is saved under a case or "Your own program", the entries' names
+  and order, and that each opens its program.
 
 **No run makes more than 250,000 writes.** That's proved (running/statements.stet). The limits on
 steps and calls are only tested, as are the cut-offs' messages, and that ordinary recursion gets its

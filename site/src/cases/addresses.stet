@@ -15,11 +15,12 @@ pub fn shared_address(source: Str) -> Text {
   "{shared_prefix}{crc.crc32(0, source).hex(8)}-{codec.base64_url(source)}"
 }
 
-pub fn case_at(address: Str) -> Case {
-  if address.starts_with(shared_prefix) or address.starts_with(unchecked_prefix) {
-    return shared_case(address)
-  }
+pub fn is_shared(address: Str) -> Bool {
+  address.starts_with(shared_prefix) or address.starts_with(unchecked_prefix)
+}
 
+pub fn case_at(address: Str) -> Case {
+  if is_shared(address) { return shared_case(address) }
   if address == cases.own.id { return cases.own }
   cases.all.first_where(case => case.id == address) else cases.all[0]
 }

@@ -3,6 +3,7 @@ import json { Json }
 import router
 import storage
 import ../cases/addresses { case_at }
+import ../cases/shared_work { SharedWork, shared_work }
 import ../debugger/document { Document }
 import ../debugger/output { printed_text }
 import ../language/parser { parse }
@@ -30,6 +31,9 @@ pub live is_solved = @case.expected is some(lines)
   and @recording.problem is none
   and @recording.output.size == lines.size
   and printed_text(@recording) == lines
+
+// This parses each saved link, so it waits for the menu to open and doesn't follow every save.
+pub fn changed_shares() -> List<SharedWork> { shared_work(@shelf.value.documents) }
 
 // The address of the program whose editor is open.
 var editing: Text? = none

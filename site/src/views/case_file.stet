@@ -3,25 +3,26 @@ import icons { Icon }
 import router
 import widgets/dialog
 import widgets/menus
-import ../cases/cases { Case }
+import ../cases/cases
 import ../state/workspace
 
 pub view CaseMenu() {
   <menus.Menu>
     view label() { <Icon name={icons.bug}/> "Programs" }
-    for case in cases.all { <CaseItem case={case}/> }
+    for case in cases.all { <CaseItem address={case.id} name={case.title}/> }
     <hr/>
-    <CaseItem case={cases.own}/>
+    <CaseItem address={cases.own.id} name={cases.own.title}/>
+    for work in workspace.changed_shares() { <CaseItem address={work.address} name={work.name}/> }
   </menus.Menu>
 }
 
-view CaseItem(case: Case) {
-  <menus.RadioItem checked={case.id == workspace.case.id} on.click={open(case)}>
-    {case.title}
+view CaseItem(address: Str, name: Str) {
+  <menus.RadioItem checked={address == workspace.case.id} on.click={open(address)}>
+    {name}
   </menus.RadioItem>
 }
 
-fn open(case: Case) { router.push("#{case.id}") }
+fn open(address: Str) { router.push("#{address}") }
 
 pub view CaseFile() {
   <section class="case" class.solved={workspace.is_solved} aria-label="About this program">
@@ -38,7 +39,7 @@ pub view CaseFile() {
     }
 
     if workspace.is_solved {
-      <button class="primary small" on.click={open(cases.after(workspace.case))}>
+      <button class="primary small" on.click={open(cases.after(workspace.case).id)}>
         "Next program"
       </button>
     } else if workspace.case.hint is some(hint) {
