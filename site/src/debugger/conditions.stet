@@ -1,7 +1,7 @@
 // A breakpoint's condition. It's checked against a moment of the recording, which it can't change,
 // so its answer doesn't depend on when it's asked or from which direction.
 import ../history/writes { Problem }
-import ../language/line_reader { LineReader }
+import ../language/line_reader { read_expression }
 import ../language/syntax { Expression }
 import ../running/meaning { value_of }
 import ../running/memory { Memory }
@@ -14,13 +14,6 @@ pub fn Condition.new(text: Str) -> Condition {
 
   if text.is_blank() { return :always }
   Condition.test(read_expression(text)) catch error { :invalid(error.message) }
-}
-
-fn read_expression(text: Str) -> Expression {
-  var reader = LineReader(text, 0)
-  expression = reader.expression()
-  reader.need_end()
-  expression
 }
 
 pub fn evaluate(expression: Expression, memory: Memory, call: Int) -> Traced fails Problem {

@@ -33,6 +33,14 @@ pub fn LineReader.new(text: Str, line: Int) -> LineReader {
   reader
 }
 
+// Reads a text that's one expression and nothing else.
+pub fn read_expression(text: Str) -> Expression {
+  var reader = LineReader(text, 0)
+  expression = reader.expression()
+  reader.need_end()
+  expression
+}
+
 pub fn LineReader.error(self, message: Str) -> SyntaxError { SyntaxError { line: @line, message } }
 
 pub fn LineReader.is_done(self) -> Bool { @at >= @tokens.size }

@@ -1,4 +1,5 @@
 // Reads a whole program, a line at a time.
+import ./habits { elif_advice, shorthand_advice }
 import ./line_reader { CallSite, LineReader }
 import ./syntax { Builtin, Command, Function, PrintItem, Program, Statement, SyntaxError }
 
@@ -28,12 +29,17 @@ pub fn first_error(source: Str) -> SyntaxError? {
 fn check_call(call: CallSite, program: Program) {
   wanted = Builtin.named(call.name)?.parameter_count
     else program.functions.get(call.name)?.parameters.size
-    else fail SyntaxError { line: call.line, message: "There's no function called {call.name}." }
+    else fail SyntaxError { line: call.line, message: no_such_function(call.name) }
   if call.argument_count != wanted {
     message =
       "{call.name} takes {wanted.with_noun("value", "values")}, but is given {call.argument_count}."
     fail SyntaxError { line: call.line, message }
   }
+}
+
+// `elif (x > 1)` reads as a call.
+fn no_such_function(name: Str) -> Text {
+  if name == "elif" { elif_advice } else { "There's no function called {name}." }
 }
 
 // Finishes this line, and moves to the next that has code. Returns false if there's none.
@@ -118,6 +124,7 @@ fn Parser.statement(edit self, inside: Surroundings) -> Statement fails SyntaxEr
   max_depth 100
 
   line = @reader.line
+  if shorthand_advice(@lines[line - 1]) is some(advice) { fail @reader.error(advice) }
   @program.runnable_lines.add(line)
   command = if @reader.eat("if") {
     @branch(inside)
@@ -168,6 +175,9 @@ fn read_simple_command(edit reader: LineReader) -> Command {
   }
 
   if reader.eat("print") { return :print(read_print_items(edit reader)) }
+
+  // It isn't a keyword, so it's only a mistake if the line makes no sense with it as a name.
+  begins_with_elif = reader.is_at("elif")
   target = reader.expression()
   is_assignment = reader.eat("=")
   match target {
@@ -175,6 +185,7 @@ fn read_simple_command(edit reader: LineReader) -> Command {
     :slot(list, index) if is_assignment => :store(list, index, reader.expression())
     _ if is_assignment => fail reader.error("Only a variable or a slot can go before “=”.")
     :call(name, arguments) => :perform(name, arguments)
+    _ if begins_with_elif => fail reader.error(elif_advice)
     else => fail reader.error("This value isn't used. Store it with “=”, or print it.")
   }
 }

@@ -1,4 +1,4 @@
-fn complaint(source: Str) -> Text {
+pub fn complaint(source: Str) -> Text {
   _ = parse(source) catch error { return "{error.line}: {error.message}" }
   "none"
 }
@@ -42,7 +42,7 @@ test "calls are checked, even those above their function" {
 }
 
 test "any jumble of words is read or refused, without a panic" (picks: List<u8>) {
-  words = "def f ( ) [ ] , x 1 = + not if else end for in to while return break print \n \n".split(
+  words = "def f ( ) [ ] , x 1 = + += not if elif else end for in to while return break print \n \n".split(
     ' '
   ).list()
   expect not complaint(picks.map(pick => words[Int(pick) % words.size]).join(" ")).is_empty()

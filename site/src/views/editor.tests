@@ -105,3 +105,13 @@ test "typing that couldn't be saved stays in the editor when another tab saves" 
   wait(1s)
   expect tab.value("Your program") == "print(7)"
 }
+
+test "the editor says what to write for += and elif" {
+  tab = open_tab("/#own")
+  tab.click("Edit")
+  for (text, advice) in [("x = 1\nx += 1", "x = x +"), ("if true\nelif false\nend", "else if")] {
+    tab.type("Your program", text)
+    expect tab.has_text(css(".verdict"), "Line 2:") and tab.has_text(css(".verdict"), advice)
+    expect tab.is_disabled("Run it")
+  }
+}
