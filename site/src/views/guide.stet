@@ -20,7 +20,10 @@ const lessons: List<(Text, Text)> = [
     "push(xs, len(xs))\nlast = pop(xs)\nys = copy(xs)",
     "push adds to the end, pop takes from the end, len counts the slots, and copy makes a new list.",
   ),
-  ("for i in 1 to 3\n  print(i)\nend", "Counts 1, 2, 3. To go through a list, write for x in xs."),
+  (
+    "for i in 1 to 3\n  print(i)\nend",
+    "Counts 1, 2, 3. Changing i inside the loop changes the count. To go through a list, write for x in xs.",
+  ),
   (
     "while age > 0\n  age = age - 5\nend",
     "break leaves a loop, and continue goes on to its next round.",
