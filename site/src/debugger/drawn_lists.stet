@@ -25,10 +25,6 @@ pub fn lists_to_draw(
   memory = memory_at(recording, position)
   named = Set.of(shown.filter_map(write => existing_list(memory, write)))
   within = with_inner_lists(memory, named)
-  prove every write in shown {
-    if existing_list(memory, write) is some(list) { named.has(list) }
-  }
-
   wanted = named.union(Set.of(within.keys()[..min(named.size + limit, within.size)]))
   prove every write in shown {
     if existing_list(memory, write) is some(list) { wanted.has(list) }
