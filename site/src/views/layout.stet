@@ -12,12 +12,12 @@ import ./step { StepPanel }
 
 const least_width_for_panes = 960
 
-var window_width = Window.size().0
+var window_size = Window.size()
 
 task follow_window {
   loop {
     await Window.wait_for(["resize"])
-    @window_width = Window.size().0
+    @window_size = Window.size()
   }
 }
 
@@ -31,10 +31,15 @@ const step_rows = [Pane { label: "Output", size: 116 }, Pane { label: "This step
 const memory_rows = [Pane { label: "Call stack" }, Pane { label: "Lists", size: 220 }]
 
 pub view Debugger() {
-  live is_narrow = @window_width < least_width_for_panes
+  // This is none on a narrow screen, where a keyboard that opens mustn't make the column scroll.
+  live room_for_panes = if @window_size.0 < least_width_for_panes {
+    none
+  } else {
+    some(@window_size)
+  }
 
   task keep_in_view {
-    restart on session.position, session.followed, @is_narrow
+    restart on session.position, session.followed, @room_for_panes
 
     if session.step.line > 0 { Window.scroll_into_view("gutter-{session.step.line}") }
 
@@ -47,7 +52,7 @@ pub view Debugger() {
     }
   }
 
-  if @is_narrow {
+  if @room_for_panes is none {
     <div class="one-column">
       <OutputPanel/><StepPanel/><ProgramPanel/><StackPanel/><ListsPanel/>
     </div>

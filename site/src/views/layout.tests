@@ -57,6 +57,12 @@ test "the current row and its working are in sight, whatever the window and the 
   for button in ["Edit", "Discard changes"] { tab.click(button) }
   expect_row_and_working_in_sight(tab)
 
+  // A pane that shrinks has less room for the trail.
+  if width >= 960 {
+    for extra in [500, 0] { tab.resize(width, height + extra) }
+    expect_row_and_working_in_sight(tab)
+  }
+
   // The panels are drawn afresh in the other layout.
   tab.resize(if width < 960 { 1280 } else { 800 }, height)
   expect_row_and_working_in_sight(tab)
