@@ -131,8 +131,8 @@ write.**
 
 - Proved: of the programs that are saved under a link's address, the menu is handed exactly those
   whose text or draft differs from what that link opens (cases/shared_work.stet).
-- Only tested: that all other work is saved under a case or "Your own program", the entries' names
-  and order, and that each opens its program.
+- Only tested: which addresses are links and what they open, that all other work is saved under a case
+  or "Your own program", the entries' names and order, and that each opens its program.
 
 **No run makes more than 250,000 writes.** That's proved (running/statements.stet). The limits on
 steps and calls are only tested, as are the cut-offs' messages, and that ordinary recursion gets its
@@ -152,7 +152,7 @@ It's all in site/src, where only state/, views/ and app.stet have vars or views.
 | history/ | The ledger, and the recording of a run |
 | running/ | The interpreter, which makes a recording |
 | debugger/ | Travel, breakpoints, and what there is to see at a step |
-| cases/ | The programs that come with the page |
+| cases/ | The programs that come with the page, and those that are shared |
 | model/ | For tests alone: random programs, a plain interpreter, and the checks that use them |
 | state/, views/ | The page |
 
