@@ -17,9 +17,13 @@ only been tried in Chromium.
 - **Follow a value.** Click one in the output, the stack or a list, or click a name in the program.
   You arrive just before it's written. The values that fed it turn teal, and can be clicked in turn.
   Your trail leads back.
+- **Ask why a line ran.** This step gives the test or the call that it "Ran because" of, which is
+  followed like a value. So is a line of output, by its words or its "Why?".
+- **Ask why one didn't.** A line that never began is dimmed. Its "Why not?" follows the test that
+  turned away from it, or says why there's none.
 - **Step** into, over or out of calls, forward or backward, or drag along the timeline of calls.
 - **Set a breakpoint** by clicking a line's number, and give it a condition such as `xs[i] > 9`.
-- **Solve a case.** Programs has five with a mistake to find and mend, and a place for your own.
+- **Solve a case.** Programs has six with a mistake to find and mend, and a place for your own.
 - **Edit** opens the editor, beside a guide to the whole language. Your work is kept in the browser,
   and Share copies a link that holds the program. Help lists the keys.
 
@@ -30,9 +34,21 @@ only been tried in Chromium.
 - A breakpoint is hit as its line begins, and not again when a call in that line returns. A
   condition can use `len` but no other function, and can't make a list. If it can't be checked, as
   when its variable has no value yet, it doesn't stop, and the page says why.
-- A row of the trail is joined to the one above only if it fed that value or is under its "Looked up
-  with". Any other row begins a new chain, whose "Where you started" leads to the step where that
-  row was clicked. Each row gives its step, and the current one stays in sight with its working.
+- A row of the trail is joined to the one above only if it fed that row, is under its "Looked up
+  with", or is its step's reason. Any other row begins a new chain, whose "Where you started" leads
+  to the step where that row was clicked. Each row gives its step, and the current one stays in sight
+  with its working and its reason.
+- A followed call shows the workings of its arguments, and a followed line of output those of its
+  values. Their inputs are what fed it.
+- A test *decides* a line if, by the text alone, just one of its outcomes is bound to lead there later
+  in the same call. A function's `end` is a line like any other, which a `return` skips.
+- Where a program stopped, the reason is that of the last step that it took. So a loop's test that
+  came out just before a cut-off isn't given as its own reason.
+- "Why not?" takes the run's last test that decides the line, directly or through dimmed test lines.
+  That test came out away from the line if its outcome isn't bound to lead to the line or to one of
+  those. A test line that began and never came out isn't dimmed, so nothing is decided through it.
+- In a stretch of dimmed lines, only the first spells out "Why not?". The rest have a "?" that does
+  the same, and is spelled out when it's pointed at or has the focus.
 - Lists draws each list that a variable reaches, and each that This step shows by number and that
   already exists, with the lists inside it. The trail's rows don't count. Each is drawn once, as it
   is before the step, and one that no variable reaches says so and comes first. "Show more lists"
@@ -111,7 +127,14 @@ its call and its name. Reading a value is the same lookup as finding its origin.
 - Only tested, by examples: what an input is called, a crash's clues, where a printed value leads,
   and which call a name in the listing belongs to.
 
-**Two rows of the trail are joined exactly when the lower fed the upper or was used to look it up.**
+**A step's reason is the latest earlier test in that very call that decides its line, or else the
+step that made the call, even when recursive calls run the same lines.**
+
+**Of the lines that can be dimmed, exactly those that never began are, and "Why not?" only leads to a
+test that came out away from the line.**
+
+**Two rows of the trail are joined exactly when the lower fed the upper, was used to look it up, or
+is its step's reason.**
 
 - Proved, of the inputs and lookups that the interpreter noted: the chains that are handed to the
   page have every row once, in order, and join just those rows (debugger/trail.stet).
