@@ -71,6 +71,31 @@ const grammar: List<Rule> = [
       "n = N / (m - m)",
     ],
   },
+
+  // The rest are for `branching_program`: a test, and a statement outside a loop and inside one.
+  Rule {
+    letter: 'Q',
+    last: ["n > 0", "n % 2 == 0", "n == 1", "true", "false", "false", "n > 0 and f(n - 1) == 0"],
+    nesting: ["n > 0", "n < 2", "false", "6 / (n - 1) > 0"],
+  },
+  Rule {
+    letter: 'O',
+    last: ["x = n", "print(n)", `print("hi")`, "if Q; return n; end"],
+    nesting: [
+      "if Q; O; O; end", "if Q; O; else; O; end", "if Q; O; else if Q; O; else; O; end",
+      "if Q; O; else; return 0; O; end", "for i in 1 to n; W; W; end", "for x in [1, 2]; W; W; end",
+      "k = 2; while k > 0; k = k - 1; W; end", "while Q; W; break; end",
+    ],
+  },
+  Rule {
+    letter: 'W',
+    last: ["x = n", "print(x)", "if Q; break; end", "if Q; return 1; end", "break"],
+    nesting: [
+      "if Q; W; W; end", "if Q; W; else if Q; W; else; W; end", "if Q; end",
+      "for j in [0, 1]; if j == 0; W; continue; end; W; end",
+      "for j in 1 to n; W; if Q; continue; W; end; W; end",
+    ],
+  },
 ]
 
 fn expanded(edit rng: Rng, form: Str, room: Int) -> Text {
@@ -105,6 +130,15 @@ pub fn random_program(seed: Int) -> Text {
     "fuel = [25]; depth = 0; only_in_main = 0",
     expanded(edit rng, "p(A); n = f(A); xs = h(A); print(N, L)", 1),
   ].join("; ")
+}
+
+// A short program that's nearly all tests and jumps. Some of its lines can't be reached, g may never
+// be called, and it may stop in the middle of a test.
+pub fn branching_program(seed: Int) -> Text {
+  var rng = random.new(seed)
+  f = expanded(edit rng, "def f(n); x = 0; O; O; return 0; end", 2)
+  g = expanded(edit rng, "def g(n); x = 0; O; O; end", 3)
+  [f, "for n in 0 to {rng.below(3)}", expanded(edit rng, "if Q; g(n); end", 1), "end", g, "print(f(2))"].join("; ")
 }
 
 // The tests that use these programs would show little if they all stopped at once.

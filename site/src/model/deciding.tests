@@ -1,0 +1,71 @@
+// A plain model of which tests decide a line. It reads the program's tree, and has no flowchart.
+import ../language/syntax { Program, Statement }
+
+type Ending = falls_through | breaks | continues | returns
+
+// The ways in which a block can end without having run the line `avoided`.
+fn endings(block: [Statement], avoided: Int) -> List<Ending> {
+  first = block.first() else return [:falls_through]
+  if first.line == avoided { return [] }
+  own: List<Ending> = match first.command {
+    :branch(_, body, otherwise) => endings(body, avoided) + endings(otherwise, avoided)
+    :repeat(_, body) | :count(_, _, _, body) | :visit(_, _, body) => {
+      endings(body, avoided).filter(ending => ending == :returns) + [Ending.falls_through]
+    }
+    :leave_function(_) => [:returns]
+    :leave_loop => [:breaks]
+    :next_round => [:continues]
+    else => [:falls_through]
+  }
+
+  if not own.has(:falls_through) { return own }
+  Set.of(own.filter(ending => ending != :falls_through) + endings(block[1..], avoided)).keys()
+}
+
+// Whether a call can get past the block and end, given the endings after which it can.
+fn can_avoid(block: [Statement], avoided: Int, safe: [Ending]) -> Bool {
+  endings(block, avoided).any(ending => safe.has(ending))
+}
+
+fn only_if(is_wanted: Bool, ending: Ending) -> List<Ending> {
+  if is_wanted { [ending] } else { [] }
+}
+
+fn add_deciders(edit found: Map<Int, Bool>, block: [Statement], line: Int, safe: [Ending]) {
+  for index, statement in block {
+    avoids_after = can_avoid(block[index + 1..], line, safe)
+    (if_true, if_false) = match statement.command {
+      :branch(_, body, otherwise) => {
+        inner =
+          safe.filter(ending => ending != :falls_through) + only_if(avoids_after, :falls_through)
+        add_deciders(edit found, body, line, inner)
+        add_deciders(edit found, otherwise, line, inner)
+        (can_avoid(body, line, inner), can_avoid(otherwise, line, inner))
+      }
+      :repeat(_, body) | :count(_, _, _, body) | :visit(_, _, body) => {
+        avoids_again = can_avoid(block[index..], line, safe)
+        inner = only_if(avoids_again, :falls_through)
+          + only_if(avoids_again, :continues)
+          + only_if(avoids_after, :breaks)
+          + [Ending.returns]
+        add_deciders(edit found, body, line, inner)
+        (can_avoid(body, line, inner), avoids_after)
+      }
+      else => continue
+    }
+
+    if if_true != if_false { found[statement.line] = if_false }
+  }
+}
+
+// Each test line that decides the line, with the outcome that's bound to lead there.
+pub fn plain_deciders(program: Program, line: Int) -> Map<Int, Bool> {
+  var found = Map<Int, Bool>()
+  add_deciders(edit found, program.main, line, [:falls_through])
+  for _, function in program.functions {
+    safe = only_if(line != function.last_line, :falls_through) + [Ending.returns]
+    add_deciders(edit found, function.body, line, safe)
+  }
+
+  found
+}
