@@ -38,3 +38,7 @@ code { font-family: var(--mono) }
 .panel-body { position: relative; flex: 1; min-height: 0; overflow: auto; padding: 2px 14px 12px }
 
 .note { margin: 0; color: var(--muted-foreground); font-size: 13px }
+
+/* A quiet button that asks why a line did or didn't run. */
+.question { flex: none; width: auto; min-width: 28px; min-height: 0; padding: 0 6px; border-radius: 6px; color: var(--primary-text); font: 12px/23px var(--font-sans); white-space: nowrap; cursor: pointer }
+.question:hover { background: var(--followed-soft); color: var(--followed) }

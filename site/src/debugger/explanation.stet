@@ -2,15 +2,19 @@
 import ../history/recording { Recording }
 import ../history/writes { Reading }
 import ./inspection { memory_after, memory_at }
+import ./leads { Lead }
 
 // `writes` are those to explain. `inputs` and `pickers` are what they were worked out from.
 pub data Explanation { writes: List<Int> = [], inputs: List<Reading>, pickers: List<Reading> = [] }
 
-// A step may make several writes. If one of them is being followed, only that one is explained.
-pub fn explain(recording: Recording, position: Int, followed: Int?) -> Explanation {
+// A step may make several writes. If something is being followed, only its own are explained.
+pub fn explain(recording: Recording, position: Int, followed: Lead?) -> Explanation {
   require 0 <= position < recording.steps.size
 
-  claim if position < recording.steps.size - 1 and followed is some(id) { result.writes == [id] }
+  claim if position < recording.steps.size - 1 and followed is some(:write(id)) {
+    result.writes == [id]
+  }
+
   claim if followed is none {
     every id: Int {
       result.writes.has(id) == is_main_write(recording, position, id)
@@ -37,8 +41,8 @@ pub fn explain(recording: Recording, position: Int, followed: Int?) -> Explanati
   }
 
   all = recording.ledger.writes
-  writes: List<Int> = if followed is some(write) {
-    [write]
+  writes: List<Int> = if followed is some(lead) {
+    lead.writes(recording)
   } else {
     main_writes(recording, position)
   }
@@ -81,7 +85,7 @@ pub fn returned_call(recording: Recording, position: Int) -> Int? {
 }
 
 // The writes whose values "This step" shows.
-pub fn shown_writes(recording: Recording, position: Int, followed: Int?) -> List<Int> {
+pub fn shown_writes(recording: Recording, position: Int, followed: Lead?) -> List<Int> {
   Explanation { writes, inputs, pickers } = explain(recording, position, followed)
   var shown = writes + (inputs + pickers).map(reading => reading.write)
   if followed is none

@@ -14,8 +14,8 @@ test "an input is the write that was read, even if a call has since replaced it"
 
 test "a followed slot of a new list is fed by its own item alone" {
   recording = recorded("a = 1; b = 2; xs = [a, b]")
-  slot = memory_at(recording, 4).origin(:slot(0, 1))
-  expect described(recording, explain(recording, 3, slot).inputs) == "b@2"
+  slot = memory_at(recording, 4).origin(:slot(0, 1)) else panic("no slot")
+  expect described(recording, explain(recording, 3, :write(slot)).inputs) == "b@2"
   expect described(recording, explain(recording, 3, none).inputs) == "a@1 b@2"
 }
 
@@ -49,7 +49,7 @@ test "every chain leads back in time, and every write is made by its own step" {
 // All that can be reached by clicking on from a write, as in "b@2(a@1) c@3".
 fn chain(recording: Recording, write: Int) -> Text {
   var links = List<Text>()
-  for input in explain(recording, recording.ledger.writes[write].step, write).inputs {
+  for input in explain(recording, recording.ledger.writes[write].step, :write(write)).inputs {
     (link, rest) = (described(recording, [input]), chain(recording, input.write))
     links.push(if rest.is_empty() { link } else { "{link}({rest})" })
   }
@@ -90,4 +90,10 @@ test "a chain goes on through a call, and through a list in a list" {
 test "the side of an `and` or an `or` that wasn't run feeds nothing" {
   expect last_chain("a = true; b = false; z = a or b") == "a@1"
   expect last_chain("a = true; b = false; z = a and not (b)") == "a@1 b@2"
+}
+
+test "a followed line of output is fed by what it prints, and not by the rest of its step" {
+  recording = recorded(`a = 1; xs = [5]; print("is", a, pop(xs))`)
+  expect described(recording, explain(recording, 3, :output(0)).inputs) == "a@1 xs[0]@2"
+  expect described(recording, explain(recording, 3, none).inputs) == "len(xs)@2 a@1 xs[0]@2"
 }

@@ -56,7 +56,11 @@ fn add_value(edit found: List<Piece>, memory: Memory, write: Int, enclosing: [In
 }
 
 pub fn printed_text(recording: Recording) -> List<Text> {
-  recording.output.map(line => pieces(recording, line).map(piece_text).join(""))
+  recording.output.map(line => line_text(recording, line))
+}
+
+pub fn line_text(recording: Recording, line: OutputLine) -> Text {
+  pieces(recording, line).map(piece_text).join("")
 }
 
 fn piece_text(piece: Piece) -> Text {

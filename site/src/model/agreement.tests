@@ -16,7 +16,7 @@ fn stamp_of(recording: Recording, id: Int) -> Stamp {
 // What someone is shown who follows a write.
 fn followed(recording: Recording, id: Int) -> Made {
   stamp = stamp_of(recording, id)
-  explanation = explain(recording, stamp.step, id)
+  explanation = explain(recording, stamp.step, :write(id))
   Made {
     stamp,
     inputs: explanation.inputs.map(reading => stamp_of(recording, reading.write)),

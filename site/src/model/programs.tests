@@ -91,7 +91,9 @@ const grammar: List<Rule> = [
     letter: 'W',
     last: ["x = n", "print(x)", "if Q; break; end", "if Q; return 1; end", "break"],
     nesting: [
-      "if Q; W; W; end", "if Q; W; else if Q; W; else; W; end", "if Q; end",
+      "if Q; W; W; end",
+      "if Q; W; else if Q; W; else; W; end",
+      "if Q; end",
       "for j in [0, 1]; if j == 0; W; continue; end; W; end",
       "for j in 1 to n; W; if Q; continue; W; end; W; end",
     ],
@@ -132,13 +134,20 @@ pub fn random_program(seed: Int) -> Text {
   ].join("; ")
 }
 
-// A short program that's nearly all tests and jumps. Some of its lines can't be reached, g may never
-// be called, and it may stop in the middle of a test.
+// A short program that's nearly all tests and jumps. Some of its lines can't be reached, g may
+// never be called, and it may stop in the middle of a test.
 pub fn branching_program(seed: Int) -> Text {
   var rng = random.new(seed)
   f = expanded(edit rng, "def f(n); x = 0; O; O; return 0; end", 2)
   g = expanded(edit rng, "def g(n); x = 0; O; O; end", 3)
-  [f, "for n in 0 to {rng.below(3)}", expanded(edit rng, "if Q; g(n); end", 1), "end", g, "print(f(2))"].join("; ")
+  [
+    f,
+    "for n in 0 to {rng.below(3)}",
+    expanded(edit rng, "if Q; g(n); end", 1),
+    "end",
+    g,
+    "print(f(2))",
+  ].join("; ")
 }
 
 // The tests that use these programs would show little if they all stopped at once.

@@ -2,12 +2,13 @@
 import ../debugger/breakpoints
 import ../debugger/explanation { explain }
 import ../debugger/inspection
+import ../debugger/leads { Lead }
 import ../debugger/trail { Hop, Trail }
 import ../debugger/travel { Direction, Stride, destination }
 import ./workspace
 
-// A place in the run of `source`. `followed` is the write that was clicked to get there.
-data Place { source: Text, position: Int, followed: Int? = none, trail: Trail = Trail() }
+// A place in the run of `source`. `followed` is what was clicked to get there.
+data Place { source: Text, position: Int, followed: Lead? = none, trail: Trail = Trail() }
 
 var chosen: Place? = none
 
@@ -48,11 +49,11 @@ pub fn go_to(target: Int) {
   @chosen = Place { ..@place, position: target, followed: none }
 }
 
-// Travels to just before a write is made, when the values that feed it are still there to see.
-pub fn follow(write: Int) {
-  var next = Place { ..@place, position: workspace.recording.position_of(write), followed: write }
+// Travels to just before the lead is made, when the values that feed it are still there to see.
+pub fn follow(lead: Lead) {
+  var next = Place { ..@place, position: lead.position(workspace.recording), followed: lead }
 
-  next.trail.add(Hop { write, from: @position }, @followed)
+  next.trail.add(Hop { lead, from: @position }, @followed)
   @chosen = next
 }
 

@@ -14,12 +14,12 @@ pub view Chip(write: Int, label: Str, placing: Placing, text: Text? = none) {
 
   <button
     class="chip plain label-{placing.name}"
-    class.followed={session.followed == write}
+    class.followed={session.followed == :write(write)}
     class.input-value={session.explanation.inputs.any(reading => reading.write == write)}
     class.picker={session.explanation.pickers.any(reading => reading.write == write)}
     aria-label="{label}: {text else made.value.text()}"
     data-tip="Made on line {workspace.recording.line_of(write)}"
-    on.click={session.follow(write)}
+    on.click={session.follow(:write(write))}
   >
     if placing != :hidden { <span class="name">{label}</span> }
     if text is some(shown) { <b>{shown}</b> } else { <ValueText value={made.value}/> }
@@ -37,7 +37,7 @@ pub view HolderView(holder: Holder, placing: Placing) {
     }
     if holder.upcoming is some(write)
         and workspace.recording.ledger.writes.get(write) is some(next) {
-      <span class="upcoming" class.followed={session.followed == write}>
+      <span class="upcoming" class.followed={session.followed == :write(write)}>
         "→ " <ValueText value={next.value}/>
       </span>
     }

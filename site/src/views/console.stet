@@ -21,20 +21,33 @@ pub view OutputPanel() {
     </header>
     <div class="panel-body" class.inviting={@is_inviting} follow={@printed}>
       for index, line in workspace.recording.output[..@printed] key index row_height 28 {
-        <PrintedLine line={line}/>
+        <PrintedLine index={index} line={line}/>
       }
       if @printed == 0 { <p class="note">"Nothing has been printed."</p> }
     </div>
   </section>
 }
 
-view PrintedLine(line: OutputLine) {
-  <p class="printed">
-    for index, piece in output.pieces(workspace.recording, line) key index {
-      match piece {
-        :words(words) => "{words}"
-        :value(write, text) => <Chip write={write} label="Printed" placing={:hidden} text={text}/>
+view PrintedLine(index: Int, line: OutputLine) {
+  <div class="output-line">
+    <p class="printed">
+      for place, piece in output.pieces(workspace.recording, line) key place {
+        match piece {
+          // The keyboard has the button below for this.
+          :words(words) => <span role="presentation" on.click={session.follow(:output(index))}>
+            {words}
+          </span>
+          :value(write, text) => <Chip write={write} label="Printed" placing={:hidden} text={text}/>
+        }
       }
-    }
-  </p>
+    </p>
+    <button
+      class="plain question"
+      aria-label="Why? Output line {index + 1}"
+      data-tip="Printed by line {workspace.recording.steps[line.step].line}"
+      on.click={session.follow(:output(index))}
+    >
+      "Why?"
+    </button>
+  </div>
 }

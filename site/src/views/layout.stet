@@ -44,10 +44,10 @@ pub view Debugger() {
     if session.step.line > 0 { Window.scroll_into_view("gutter-{session.step.line}") }
 
     // The answer to a click mustn't be left scrolled out of sight.
-    if session.followed is some(write) {
+    if session.followed is not none {
       Window.scroll("frames", 0, 0)
       Window.scroll("workings", 0, 0)
-      Window.scroll_into_view("crumb-{write}")
+      Window.scroll_into_view("current-crumb")
       Window.scroll_into_view("step")
     }
   }

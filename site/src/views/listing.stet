@@ -52,7 +52,7 @@ view Name(name: Str, line: Int) {
       class="plain variable"
       tabindex="-1"
       data-tip="{name} is {workspace.recording.ledger.writes[write].value.text()}. Click to see why."
-      on.click={session.follow(write)}
+      on.click={session.follow(:write(write))}
     >
       {name}
     </button>

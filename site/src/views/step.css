@@ -8,6 +8,9 @@ code { padding: 0; border: 0; background: none; font-size: 0.95em; font-weight: 
 
 .lead { font-size: 16px }
 
+/* It keeps to one line, so that the workings under it stay in sight. */
+.heading { flex: none; overflow: hidden; text-overflow: ellipsis; white-space: nowrap }
+
 .working { display: grid; gap: 10px; padding: 12px 14px; border: 1px solid var(--border); border-radius: 12px; background: var(--card) }
 .working h3 { font-size: 16px; font-weight: 400 }
 .working.followed { border-color: var(--followed); box-shadow: 0 0 0 3px var(--followed-soft); margin-top: 2px }

@@ -1,6 +1,7 @@
 // Shows the working of the current step, with each value that feeds it ready to be followed.
 import ../debugger/explanation { distinct, returned_call }
 import ../debugger/inspection { memory_at }
+import ../debugger/output { line_text }
 import ../history/writes { Reading, Write }
 import ../state/session
 import ../state/workspace
@@ -25,6 +26,11 @@ pub view StepPanel() {
           if session.followed is none
               and returned_call(workspace.recording, session.position) is some(call) {
             <Returned call={call}/>
+          } else if session.followed is some(:output(index)) {
+            <p class="heading">
+              "It prints the line "
+              <code>"“{line_text(workspace.recording, workspace.recording.output[index])}”"</code>
+            </p>
           } else if session.explanation.writes.is_empty() {
             <p class="lead">"This line is about to run. It makes no new value."</p>
           }
@@ -71,7 +77,7 @@ view Returned(call: Int) {
 view Working(id: Int) {
   write = workspace.recording.ledger.writes.get(id) else return
 
-  <div class="working" class.followed={session.followed == id}>
+  <div class="working" class.followed={session.followed is not none}>
     <h3><Subject write={write}/> <span class="result"><ValueText value={write.value}/></span></h3>
     <p class="formula">
       for index, term in write.working.terms key index {
@@ -82,7 +88,7 @@ view Working(id: Int) {
       }
     </p>
     <Readings title="Looked up with" readings={write.working.pickers}/>
-    if session.followed == id and write.working.inputs().is_empty() {
+    if session.followed == :write(id) and write.working.inputs().is_empty() {
       <p class="note">"This comes straight from the program's text, so the chain ends here."</p>
     }
   </div>

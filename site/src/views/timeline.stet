@@ -21,10 +21,10 @@ pub view Timeline() {
     <svg class="marks" viewBox="0 0 100 10" preserveAspectRatio="none" aria-hidden="true">
       for x in @hit_marks { <path class="hit" d="M{x} 8.2v0.01"/> }
       for hop in session.trail.hops {
-        (from, to) = (x_of(hop.from), x_of(workspace.recording.position_of(hop.write)))
+        (from, to) = (x_of(hop.from), x_of(hop.lead.position(workspace.recording)))
         <path
           class="hop"
-          class.latest={session.followed == hop.write}
+          class.latest={session.followed == hop.lead}
           d="M{from} 10C{from} -2 {to} -2 {to} 10"
         />
       }

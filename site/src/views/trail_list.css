@@ -15,7 +15,8 @@ li button::before { content: ""; position: absolute; top: 8px; left: -6px; box-s
 li button[aria-current="true"] { background: var(--followed-soft); color: var(--followed) }
 li button[aria-current="true"]::before { background: var(--followed) }
 
-.value { font: 13px/20px var(--mono) }
+/* A line of output may be very long. */
+.value { max-height: 40px; overflow: hidden; font: 13px/20px var(--mono) }
 small, .when { color: var(--muted-foreground); font-size: 12px }
 small { flex: 1 0 30%; text-align: right }
 .when { white-space: nowrap }

@@ -1,4 +1,6 @@
-// The chains of values that have been followed so far.
+// The chains that have been followed so far.
+import ../debugger/leads { Lead }
+import ../debugger/output { line_text }
 import ../debugger/trail { Hop }
 import ../state/session
 import ../state/workspace
@@ -13,7 +15,7 @@ pub view TrailList() {
       <button class="ghost small" on.click={session.clear_trail()}>"Clear"</button>
     </header>
     <div class="chains">
-      for hops in session.trail.chains(workspace.recording.ledger.writes) key hops[0].write {
+      for hops in session.trail.chains(workspace.recording) key hops[0].lead {
         <Chain hops={hops}/>
       }
     </div>
@@ -29,19 +31,32 @@ view Chain(hops: [Hop]) {
         "Where you started" <span class="when">"step {start.with_commas()}"</span>
       </button>
     </li>
-    for hop in hops { <Crumb id={hop.write}/> }
+    for hop in hops { <Crumb lead={hop.lead}/> }
   </ol>
 }
 
-view Crumb(id: Int) {
-  write = workspace.recording.ledger.writes.get(id) else return
-  step = workspace.recording.steps[write.step]
+view Crumb(lead: Lead) {
+  position = lead.position(workspace.recording)
+  step = workspace.recording.steps[position]
+  is_current = session.followed == lead
 
-  <li id="crumb-{id}">
-    <button class="plain crumb" aria-current={session.followed == id} on.click={session.follow(id)}>
-      <span class="value">"{write.label} = " <ValueText value={write.value}/></span>
+  <li id={if is_current { some("current-crumb") } else { none }}>
+    <button class="plain crumb" aria-current={is_current} on.click={session.follow(lead)}>
+      <span class="value"><Summary lead={lead}/></span>
       <small>"line {step.line}, in {workspace.recording.calls[step.call].title}"</small>
-      <span class="when">"step {write.step.with_commas()}"</span>
+      <span class="when">"step {position.with_commas()}"</span>
     </button>
   </li>
+}
+
+view Summary(lead: Lead) {
+  match lead {
+    :write(id) => {
+      write = workspace.recording.ledger.writes[id]
+      "{write.label} = " <ValueText value={write.value}/>
+    }
+    :output(index) => {
+      "Output " <b>"“{line_text(workspace.recording, workspace.recording.output[index])}”"</b>
+    }
+  }
 }
