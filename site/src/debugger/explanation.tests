@@ -97,3 +97,9 @@ test "a followed line of output is fed by what it prints, and not by the rest of
   expect described(recording, explain(recording, 3, :output(0)).inputs) == "a@1 xs[0]@2"
   expect described(recording, explain(recording, 3, none).inputs) == "len(xs)@2 a@1 xs[0]@2"
 }
+
+test "a followed call is fed by its own arguments, and not by the rest of its step" {
+  recording = recorded("def f(n, m); return n; end; a = 1; xs = [5]; x = pop(xs) + f(a, f(2, a))")
+  expect described(recording, explain(recording, 3, :call(1)).inputs) == "a@4"
+  expect described(recording, explain(recording, 5, :call(2)).inputs) == "a@4 f(2, 1)@2"
+}

@@ -1,5 +1,7 @@
-// A plain model of which tests decide a line. It reads the program's tree, and has no flowchart.
+// A plain model of which tests decide a line, and so of why it ran. It reads the program's tree and
+// the plain interpreter's run, and has no flowchart.
 import ../language/syntax { Program, Statement }
+import ./plain { PlainFrame, PlainRun }
 
 type Ending = falls_through | breaks | continues | returns
 
@@ -68,4 +70,31 @@ pub fn plain_deciders(program: Program, line: Int) -> Map<Int, Bool> {
   }
 
   found
+}
+
+fn running_at(run: PlainRun, position: Int) -> PlainFrame {
+  run.pauses[position].frames.last() else panic("the main program never returns")
+}
+
+// The step of a step's reason. `deciders` has each line's `plain_deciders`.
+pub fn plain_reason(run: PlainRun, deciders: Map<Int, Map<Int, Bool>>, position: Int) -> Int? {
+  if run.pauses[position].kind == :finish and run.has_crashed {
+    return plain_reason(run, deciders, position - 1)
+  }
+
+  if run.pauses[position].kind is :start | :finish { return none }
+  here = running_at(run, position)
+  var latest: Int? = none
+  for made in run.made {
+    if made.stamp.cell != :decision or made.stamp.step >= position { continue }
+    there = running_at(run, made.stamp.step)
+    if there.call == here.call and deciders[here.line].has(there.line) { latest = made.stamp.step }
+  }
+
+  if latest is not none or here.call == 0 { return latest }
+
+  // A call is made by the step before its own first.
+  var first = 0
+  while running_at(run, first).call != here.call { first += 1 }
+  first - 1
 }

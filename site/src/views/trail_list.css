@@ -15,8 +15,8 @@ li button::before { content: ""; position: absolute; top: 8px; left: -6px; box-s
 li button[aria-current="true"] { background: var(--followed-soft); color: var(--followed) }
 li button[aria-current="true"]::before { background: var(--followed) }
 
-/* A line of output may be very long. */
-.value { max-height: 40px; overflow: hidden; font: 13px/20px var(--mono) }
+.value { min-width: 0; font: 13px/20px var(--mono) }
+.clipped { display: inline-block; max-width: 100%; overflow: clip; text-overflow: ellipsis; white-space: nowrap }
 small, .when { color: var(--muted-foreground); font-size: 12px }
 small { flex: 1 0 30%; text-align: right }
 .when { white-space: nowrap }

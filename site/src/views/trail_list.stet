@@ -53,10 +53,17 @@ view Summary(lead: Lead) {
   match lead {
     :write(id) => {
       write = workspace.recording.ledger.writes[id]
-      "{write.label} = " <ValueText value={write.value}/>
+      if write.cell == :decision {
+        "Test " <span class="clipped">{write.working.text()}</span> " is "
+      } else {
+        "{write.label} = "
+      }
+
+      <ValueText value={write.value}/>
     }
+    :call(call) => { "Call " <b class="clipped">{workspace.recording.calls[call].title}</b> }
     :output(index) => {
-      "Output " <b>"“{line_text(workspace.recording, workspace.recording.output[index])}”"</b>
+      "Output " <b class="clipped">"“{line_text(workspace.recording, workspace.recording.output[index])}”"</b>
     }
   }
 }
