@@ -1,6 +1,8 @@
 // What someone has followed, so that they can retrace their steps.
 import ../history/recording { Recording }
+import ../language/flowchart { Flowchart }
 import ./leads { Lead }
+import ./reasons { reason_for }
 
 // A jump to the step of `lead`, from the position where it was clicked.
 pub data Hop { key lead: Lead, from: Int }
@@ -36,7 +38,7 @@ pub fn Trail.add(edit self, hop: Hop, followed: Lead?) {
 }
 
 // Whether the lower row's value fed the upper's, or was used to look it up.
-spec fn explains(recording: Recording, upper: Hop, lower: Hop) -> Bool {
+spec fn feeds(recording: Recording, upper: Hop, lower: Hop) -> Bool {
   :write(source) = lower.lead else return false
   any id in upper.lead.writes(recording) {
     recording.ledger.writes.get(id)?.working is some(working)
@@ -46,7 +48,7 @@ spec fn explains(recording: Recording, upper: Hop, lower: Hop) -> Bool {
 }
 
 fn was_read(recording: Recording, upper: Hop, lower: Hop) -> Bool {
-  claim result == explains(recording, upper, lower)
+  claim result == feeds(recording, upper, lower)
 
   :write(source) = lower.lead else return false
   upper.lead.writes(recording).any(
@@ -54,30 +56,42 @@ fn was_read(recording: Recording, upper: Hop, lower: Hop) -> Bool {
   )
 }
 
+spec fn explains(recording: Recording, chart: Flowchart, upper: Hop, lower: Hop) -> Bool {
+  feeds(recording, upper, lower)
+    or reason_for(recording, chart, upper.lead.position(recording)) == lower.lead
+}
+
+fn is_joined(recording: Recording, chart: Flowchart, upper: Hop, lower: Hop) -> Bool {
+  claim result == explains(recording, chart, upper, lower)
+
+  was_read(recording, upper, lower)
+    or reason_for(recording, chart, upper.lead.position(recording)) == lower.lead
+}
+
 // Two rows are joined exactly when the lower explains the upper.
-spec fn are_rightly_joined(recording: Recording, chains: [List<Hop>]) -> Bool {
+spec fn are_rightly_joined(recording: Recording, chart: Flowchart, chains: [List<Hop>]) -> Bool {
   every index, chain in chains {
     chain.size > 0
-      and (every row in 1..chain.size { explains(recording, chain[row - 1], chain[row]) })
+      and (every row in 1..chain.size { explains(recording, chart, chain[row - 1], chain[row]) })
       and (if index > 0 and chains[index - 1].last() is some(upper) {
-        not explains(recording, upper, chain[0])
+        not explains(recording, chart, upper, chain[0])
       })
   }
 }
 
 // The rows as they're drawn, where only those of one chain are joined.
-pub fn Trail.chains(self, recording: Recording) -> List<List<Hop>> {
+pub fn Trail.chains(self, recording: Recording, chart: Flowchart) -> List<List<Hop>> {
   // Every hop is drawn once, in order.
   claim result.flat_map(chain => chain) == @hops
-  claim are_rightly_joined(recording, result)
+  claim are_rightly_joined(recording, chart, result)
 
   var chains = List<List<Hop>>()
   for index, hop in @hops {
     invariant chains.flat_map(chain => chain) == @hops[..index]
-    invariant are_rightly_joined(recording, chains)
+    invariant are_rightly_joined(recording, chart, chains)
     invariant chains.last()?.last() == @hops[..index].last()
 
-    if index > 0 and was_read(recording, @hops[index - 1], hop) {
+    if index > 0 and is_joined(recording, chart, @hops[index - 1], hop) {
       chains[chains.size - 1].push(hop)
     } else {
       chains.push([hop])

@@ -1,4 +1,4 @@
 .one-column > :global(.panel) { height: auto; max-height: 300px; border-bottom: 1px solid var(--border) }
 
-/* The trail gets room of its own, if the window can show it all. */
-.one-column > :global(#step) { max-height: clamp(300px, 100dvh - 220px, 400px) }
+/* The reason and the trail get room of their own, if the window can show it all. */
+.one-column > :global(#step) { max-height: clamp(300px, 100dvh - 220px, 450px) }

@@ -32,6 +32,8 @@ pub fn expect_row_and_working_in_sight(tab: BrowserTab) {
   for part in [".working h3", ".formula > :first-child"] {
     expect is_within(tab, part, ["#workings", "#step", "main"])
   }
+
+  expect is_within(tab, ".reason", ["#step", "main"])
 }
 
 test "the current row and its working are in sight, whatever the window and the way there" {
@@ -66,4 +68,21 @@ test "the current row and its working are in sight, whatever the window and the 
   // The panels are drawn afresh in the other layout.
   tab.resize(if width < 960 { 1280 } else { 800 }, height)
   expect_row_and_working_in_sight(tab)
+}
+
+test "a line of output, a test and a call are each in sight with their reason, however long" {
+  set_time_limit(5m)
+  (width, height) = each((1280, 800), (960, 640), (360, 700))
+  (name, padding) = ("a_very_long_name".repeat(4), " + 0".repeat(40))
+  tab = open_program(
+    "def {name}(n); if n{padding} > 0; print(n, \"{"words ".repeat(50)}\"); end; end; "
+      + "if true; {name}(1{padding}); end"
+  )
+  tab.resize(width, height)
+  tab.click("Why? Output line 1")
+  for _ in 0..3 {
+    expect_row_and_working_in_sight(tab)
+    expect not tab.overflows_horizontally(css("#step"))
+    tab.click(css(".reason button"))
+  }
 }

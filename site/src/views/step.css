@@ -1,4 +1,5 @@
 #step { outline: none }
+#step > header small { max-height: 32px; overflow: hidden; line-height: 16px; overflow-wrap: anywhere }
 
 /* It takes only the room that it needs, and leaves the rest to the trail. */
 .step { flex: 0 1 auto; display: flex; flex-direction: column; gap: 10px }
@@ -27,3 +28,9 @@ code { padding: 0; border: 0; background: none; font-size: 0.95em; font-weight: 
 .problem h3 { color: var(--destructive); font-weight: 600 }
 
 samp { font: 14px/1.6 var(--mono); white-space: pre-wrap }
+
+/* A short pane has to hold the working, the reason and the trail. The trail's row gives the heading. */
+@media (min-width: 960px) and (max-height: 720px) {
+  .heading:has(+ .working) { display: none }
+  .working { gap: 6px; padding: 7px 12px }
+}

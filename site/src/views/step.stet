@@ -6,6 +6,7 @@ import ../history/writes { Reading, Write }
 import ../state/session
 import ../state/workspace
 import ./chips { Chip, ValueText }
+import ./reason { RanBecause }
 import ./trail_list { TrailList }
 
 pub view StepPanel() {
@@ -23,24 +24,43 @@ pub view StepPanel() {
         :start => <p class="lead">"Nothing has run yet. Press Step into to begin."</p>
         :finish => <Ending/>
         :line | :resume => {
-          if session.followed is none
-              and returned_call(workspace.recording, session.position) is some(call) {
-            <Returned call={call}/>
-          } else if session.followed is some(:output(index)) {
-            <p class="heading">
-              "It prints the line "
-              <code>"“{line_text(workspace.recording, workspace.recording.output[index])}”"</code>
-            </p>
-          } else if session.explanation.writes.is_empty() {
-            <p class="lead">"This line is about to run. It makes no new value."</p>
-          }
-
+          <Heading/>
           for write in session.explanation.writes { <Working id={write}/> }
+          if session.followed is some(:call(_) | :output(_)) { <DeadEnd/> }
         }
       }
     </div>
+    <RanBecause/>
     <TrailList/>
   </section>
+}
+
+// What the workings alone don't say.
+view Heading() {
+  match session.followed {
+    none => if returned_call(workspace.recording, session.position) is some(call) {
+      <Returned call={call}/>
+    } else if session.explanation.writes.is_empty() {
+      <p class="lead">"This line is about to run. It makes no new value."</p>
+    }
+    some(:call(call)) => <p class="heading">
+      "It calls " <code>{workspace.recording.calls[call].title}</code>
+    </p>
+    some(:output(index)) => <p class="heading">
+      "It prints the line "
+      <code>"“{line_text(workspace.recording, workspace.recording.output[index])}”"</code>
+    </p>
+    some(:write(_)) => {}
+  }
+}
+
+// Says so if nothing fed what's being followed. Its step's reason may still lead on.
+view DeadEnd() {
+  if not session.explanation.inputs.is_empty() { return }
+  <p class="note">
+    "This comes straight from the program's text"
+    if session.reason is none { ", so the chain ends here." } else { "." }
+  </p>
 }
 
 view Ending() {
@@ -88,9 +108,7 @@ view Working(id: Int) {
       }
     </p>
     <Readings title="Looked up with" readings={write.working.pickers}/>
-    if session.followed == :write(id) and write.working.inputs().is_empty() {
-      <p class="note">"This comes straight from the program's text, so the chain ends here."</p>
-    }
+    if session.followed == :write(id) { <DeadEnd/> }
   </div>
 }
 

@@ -8,15 +8,17 @@ ol { margin: 0 0 0 5px; padding: 0; border-left: 2px solid var(--followed); list
 ol + ol { margin-top: 14px }
 li { margin: 0 }
 
-li button { position: relative; display: flex; align-items: baseline; justify-content: space-between; gap: 12px; width: 100%; min-height: 0; padding: 3px 8px 3px 14px; border-radius: 0 6px 6px 0; overflow-wrap: anywhere; cursor: pointer }
+li button { position: relative; display: flex; flex-wrap: wrap; align-items: baseline; justify-content: space-between; gap: 0 12px; width: 100%; min-height: 0; padding: 3px 8px 3px 14px; border-radius: 0 6px 6px 0; overflow-wrap: anywhere; cursor: pointer }
 li button:hover { background: var(--secondary) }
 li button::before { content: ""; position: absolute; top: 8px; left: -6px; box-sizing: border-box; width: 10px; height: 10px; border: 2px solid var(--followed); border-radius: 50%; background: var(--background) }
 
 li button[aria-current="true"] { background: var(--followed-soft); color: var(--followed) }
 li button[aria-current="true"]::before { background: var(--followed) }
 
+/* A row that's too long takes a second line. A test, a call or a line of output is then clipped. */
 .value { min-width: 0; font: 13px/20px var(--mono) }
-.clipped { display: inline-block; max-width: 100%; overflow: clip; text-overflow: ellipsis; white-space: nowrap }
+.value:has(.clipped) { display: flex; white-space: pre }
+.place { flex: auto; display: flex; justify-content: end; gap: 12px; min-width: 0; white-space: nowrap }
+.clipped, small { overflow: hidden; text-overflow: ellipsis }
 small, .when { color: var(--muted-foreground); font-size: 12px }
-small { flex: 1 0 30%; text-align: right }
 .when { white-space: nowrap }

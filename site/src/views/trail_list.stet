@@ -15,7 +15,7 @@ pub view TrailList() {
       <button class="ghost small" on.click={session.clear_trail()}>"Clear"</button>
     </header>
     <div class="chains">
-      for hops in session.trail.chains(workspace.recording) key hops[0].lead {
+      for hops in session.trail.chains(workspace.recording, workspace.chart) key hops[0].lead {
         <Chain hops={hops}/>
       }
     </div>
@@ -43,8 +43,10 @@ view Crumb(lead: Lead) {
   <li id={if is_current { some("current-crumb") } else { none }}>
     <button class="plain crumb" aria-current={is_current} on.click={session.follow(lead)}>
       <span class="value"><Summary lead={lead}/></span>
-      <small>"line {step.line}, in {workspace.recording.calls[step.call].title}"</small>
-      <span class="when">"step {position.with_commas()}"</span>
+      <span class="place">
+        <small>"line {step.line}, in {workspace.recording.calls[step.call].title}"</small>
+        <span class="when">"step {position.with_commas()}"</span>
+      </span>
     </button>
   </li>
 }
@@ -61,9 +63,12 @@ view Summary(lead: Lead) {
 
       <ValueText value={write.value}/>
     }
-    :call(call) => { "Call " <b class="clipped">{workspace.recording.calls[call].title}</b> }
+    :call(call) => {
+      "Call " <b class="clipped">{workspace.recording.calls[call].title}</b>
+    }
     :output(index) => {
-      "Output " <b class="clipped">"“{line_text(workspace.recording, workspace.recording.output[index])}”"</b>
+      "Output "
+      <b class="clipped">"“{line_text(workspace.recording, workspace.recording.output[index])}”"</b>
     }
   }
 }
