@@ -204,10 +204,6 @@ pub fn pushed_slot(recording: Recording, position: Int, list: Int) -> Holder? {
 
 // The frame that a name on this line refers to. In a recursion, that's the innermost call.
 pub fn frame_for_line(program: Program, frames: [Frame], line: Int) -> read Frame? {
-  var owner: Text? = none
-  for name, function in program.functions {
-    if function.first_line <= line <= function.last_line { owner = name }
-  }
-
+  owner = program.function_at(line)
   frames.first_where(frame => frame.function == owner)
 }

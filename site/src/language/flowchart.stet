@@ -87,3 +87,22 @@ pub fn Flowchart.deciders(self, line: Int) -> Set<Int> {
 
   found
 }
+
+// Whether that outcome of a test is bound to lead to this line.
+pub fn Flowchart.is_bound(self, test: Int, outcome: Bool, line: Int) -> Bool {
+  not @avoiders(line)[if outcome { @onward[test].if_true } else { @onward[test].if_false }]
+}
+
+// Whether any way leads to this line from the start of its function, or of the main program.
+pub fn Flowchart.can_reach(self, line: Int) -> Bool {
+  // One pass will do, since the only way up the page is to a loop that's been reached already.
+  var reached = Set.of(@entries)
+  for from, onward in @onward {
+    if reached.has(from) {
+      reached.add(onward.if_true)
+      reached.add(onward.if_false)
+    }
+  }
+
+  reached.has(line)
+}

@@ -75,3 +75,12 @@ pub data Program {
   functions: Map<Text, Function> = Map(),
   runnable_lines: Set<Int> = Set(),
 }
+
+// The name of the function that a line is in. It's none in the main program.
+pub fn Program.function_at(self, line: Int) -> Text? {
+  for name, function in @functions {
+    if function.first_line <= line <= function.last_line { return name }
+  }
+
+  none
+}

@@ -1,4 +1,4 @@
-// A plain model of which tests decide a line, and so of why it ran. It reads the program's tree and
+// A plain model of which tests decide a line, and so of why it did or didn't run. It reads the program's tree and
 // the plain interpreter's run, and has no flowchart.
 import ../language/syntax { Program, Statement }
 import ./plain { PlainFrame, PlainRun }
@@ -97,4 +97,50 @@ pub fn plain_reason(run: PlainRun, deciders: Map<Int, Map<Int, Bool>>, position:
   var first = 0
   while running_at(run, first).call != here.call { first += 1 }
   first - 1
+}
+
+// The step of the test that "Why not?" follows from a line that never began.
+pub fn plain_turning_step(program: Program, run: PlainRun, line: Int) -> Int? {
+  // Each test line that decides it, with an outcome that leads toward it.
+  var toward = Set<(Int, Bool)>(), waiting: List<Int> = [line]
+  while waiting.pop() is some(next) {
+    for test, outcome in plain_deciders(program, next) {
+      if not toward.has((test, outcome)) and not run.has_begun(test) { waiting.push(test) }
+      toward.add((test, outcome))
+    }
+  }
+
+  for made in reverse run.made {
+    if made.stamp.cell != :decision { continue }
+    (test, outcome) = (running_at(run, made.stamp.step).line, made.stamp.value == :truth(true))
+    if toward.has((test, outcome)) { return none }
+    if toward.has((test, not outcome)) { return made.stamp.step }
+  }
+
+  none
+}
+
+fn add_unreachable(edit found: Set<Int>, block: [Statement], is_entered: Bool) {
+  for index, statement in block {
+    is_reached = is_entered and endings(block[..index], 0).has(:falls_through)
+    if not is_reached { found.add(statement.line) }
+    match statement.command {
+      :branch(_, body, otherwise) => {
+        add_unreachable(edit found, body, is_reached)
+        add_unreachable(edit found, otherwise, is_reached)
+      }
+      :repeat(_, body) | :count(_, _, _, body) | :visit(_, _, body) => {
+        add_unreachable(edit found, body, is_reached)
+      }
+      else => {}
+    }
+  }
+}
+
+// The lines that a `return`, a `break` or a `continue` always comes before.
+pub fn plain_unreachable(program: Program) -> Set<Int> {
+  var found = Set<Int>()
+  add_unreachable(edit found, program.main, true)
+  for _, function in program.functions { add_unreachable(edit found, function.body, true) }
+  found
 }

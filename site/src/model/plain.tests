@@ -311,3 +311,7 @@ fn truth_of(worked: Worked) -> Bool {
 fn list_of(worked: Worked) -> Int {
   if worked.value is :list(list) { list } else { fail Crash {} }
 }
+
+pub fn PlainRun.has_begun(self, line: Int) -> Bool {
+  @pauses.any(pause => pause.kind == :line and pause.frames.last()?.line == line)
+}
