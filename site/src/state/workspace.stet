@@ -6,6 +6,7 @@ import ../cases/addresses { case_at }
 import ../cases/shared_work { SharedWork, shared_work }
 import ../debugger/document { Document }
 import ../debugger/output { printed_text }
+import ../debugger/why_not { dimmed_lines }
 import ../language/flowchart { Flowchart }
 import ../language/parser { parse }
 import ../language/syntax { Program }
@@ -28,6 +29,7 @@ pub live breakpoints = @document.breakpoints
 pub live program = parse(@source) catch _ { Program {} }
 pub live recording = record(@program)
 pub live chart = Flowchart(@program)
+pub live dimmed = dimmed_lines(@program, @recording)
 
 pub live is_solved = @case.expected is some(lines)
   and @recording.problem is none

@@ -14,6 +14,12 @@ code { padding: 0 8px 0 0; border: 0; background: none; font: inherit; white-spa
 .token-words { color: var(--code-string) }
 .token-comment { color: var(--muted-foreground); font-style: italic }
 
+/* A dimmed line loses its colors, and keeps enough contrast to be read. */
+.dimmed > code, .dimmed > code > span { color: var(--muted-foreground); font-weight: 400 }
+
+/* In a stretch of dimmed lines, only the first spells out its question. */
+.dimmed + .dimmed:not(:hover, :focus-within) :global(.question .words) { display: none }
+
 .variable { display: inline; width: auto; min-height: 0; padding: 0; border: 0; border-radius: 3px; font: inherit; text-decoration: underline dotted var(--input); text-underline-offset: 4px; cursor: pointer }
 .variable:hover { background: var(--followed-soft); color: var(--followed) }
 

@@ -5,6 +5,7 @@ import ../language/tokens { tokenize }
 import ../state/session
 import ../state/workspace
 import ./chips { Chip }
+import ./why_not_button { WhyNotButton }
 
 const max_margin_chips = 3
 
@@ -24,6 +25,7 @@ view Line(line: Int, text: Str) {
     aria-current={if session.step.line == line { some("step") } else { none }}
     class.waiting={session.frames[1..].any(frame => frame.line == line)}
     class.stopped={session.step.kind == :finish}
+    class.dimmed={workspace.dimmed.has(line)}
   >
     <Gutter line={line}/>
     <code>
@@ -35,6 +37,7 @@ view Line(line: Int, text: Str) {
         }
       }
     </code>
+    if workspace.dimmed.has(line) { <WhyNotButton key={workspace.source} line={line}/> }
     for index, reading in @inputs_made_here key reading.write {
       if index < max_margin_chips {
         <Chip write={reading.write} label={reading.label} placing={:beside}/>

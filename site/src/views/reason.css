@@ -1,7 +1,8 @@
 /* It doesn't scroll with the working, and keeps to two lines, so that both stay in sight. The title
    shares the first line with the button, which lies over all of it. */
-.reason { flex: none; display: grid; grid-template: auto auto / auto minmax(0, 1fr); margin: 2px 14px 4px; padding: 2px 8px; line-height: 20px }
+.reason { flex: none; display: grid; grid-template: auto auto / auto minmax(0, 1fr); margin: 2px 15px 4px; padding: 2px 8px; line-height: 20px }
 .reason > h2 { grid-area: 1 / 1; z-index: 1; margin-right: 8px; line-height: 20px; pointer-events: none }
+.reason:last-child { margin-bottom: 12px }
 .reason:has(> p) { padding-inline: 0 }
 .reason > p { grid-area: 2 / 1 / 3 / 3 }
 

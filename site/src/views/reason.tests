@@ -40,6 +40,7 @@ test "a wrong line of output is followed through two tests to the loop's bounds"
   expect shown(tab, ".crumb .value")
     == "Output“notprime” Testprimeisfalse prime=false Testn%d==0istrue Testd+1<=nistrue"
   expect shown(tab, ".crumb .when") == "step10 step9 step7 step6 step5"
+  expect shown(tab, ".dimmed .gutter") == "9"
 }
 
 test "a reason is followed past a breakpoint, and a call to the step that made it" {
