@@ -103,9 +103,17 @@ test "the keys don't step while the help is open, or while they move a divider" 
   expect shown(tab, "#position b") == "17"
 }
 
+test "the help explains both questions" {
+  tab = open_tab("/")
+  tab.click("Help")
+  for words in ["Why did this run?", "Ran because", "Why not?", "A dimmed line never ran."] {
+    expect tab.has_text(css(".help"), words)
+  }
+}
+
 test "random clicking and typing never breaks the page" {
   set_time_limit(120s)
-  open_tab(each("/#twins", "/#search")).run_random_steps(60)
+  open_tab(each("/#twins", "/#search", "/#prime")).run_random_steps(60)
 }
 
 test "a line of output appears only once its step has run" {

@@ -16,6 +16,7 @@ const backup: Str = embed "backup.pebble"
 const stairs: Str = embed "stairs.pebble"
 const search: Str = embed "search.pebble"
 const twins: Str = embed "twins.pebble"
+const prime: Str = embed "prime.pebble"
 
 pub const all: List<Case> = [
   Case {
@@ -57,6 +58,14 @@ pub const all: List<Case> = [
     hint: "Compare the two loops at the end of merge.",
     source: twins,
     expected: ["[2, 3, 5, 6, 8, 9]"],
+  },
+  Case {
+    id: "prime",
+    title: "The prime suspect",
+    story: "7 is prime, and its value did nothing wrong. Click “Why?” beside its line of output, and follow “Ran because” when the values run out.",
+    hint: "Every number divides itself. Where should the loop stop?",
+    source: prime,
+    expected: ["9 is not prime", "7 is prime"],
   },
 ]
 

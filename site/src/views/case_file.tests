@@ -87,6 +87,18 @@ test "a crash keeps its stack, and its clues can be followed" {
   expect follow(tab, "high: 6") == "4: high becomes 6"
 }
 
+test "the prime suspect's story leads to its mistake" {
+  set_time_limit(120s)
+  tab = open_tab("/")
+  for button in ["Programs", "The prime suspect", "Why? Output line 2"] { tab.click(button) }
+  tab.click(css(".reason button"))
+  expect follow(tab, "is_prime(7): false") == "9: is_prime(7) returns false"
+  expect follow(tab, "prime: false") == "6: prime becomes false"
+  for _ in 0..2 { tab.click(css(".reason button")) }
+  expect current_line(tab) == "4" and shown(tab, ".formula") == "d6+1<=n7"
+  expect tab.count(css(".trail ol")) == 1
+}
+
 test "a shared link opens the same program in another browser" {
   tab = open_tab("/#own")
   run_program(tab, `print("é?", 6 * 7)`)
@@ -105,8 +117,8 @@ fn shared_names(tab: BrowserTab) -> List<Text> {
   tab.click("Programs")
   names = tab.texts(css("[role=menuitemradio]"))
   tab.press("escape")
-  expect names[5] == "Your own program"
-  names[6..]
+  expect names[6] == "Your own program"
+  names[7..]
 }
 
 test "a shared program is under Programs for as long as it differs from its link" {
@@ -148,7 +160,7 @@ test "whatever address a program was changed at, Programs leads back to the chan
   }
 
   var found = List<Text>()
-  for item in 1..=6 + shared_names(other).size {
+  for item in 1..=7 + shared_names(other).size {
     other.click("Programs")
     other.click(css("[role=menuitemradio]:nth-of-type({item})"))
     other.click(css("[aria-label=Program] > header button"))

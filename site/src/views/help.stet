@@ -22,6 +22,14 @@ pub view Help(on.close) {
           ". Click one of those to go further back."
         </p>
         <p>
+          <b>"Why did this run?"</b>
+          " “Ran because” gives the test that decided a line, or the call that it's in. Click it to go there. “Why?” takes a line of output to the step that printed it."
+        </p>
+        <p>
+          <b>"Why not?"</b>
+          " A dimmed line never ran. Click the question beside it to go to the last test that turned away from it, or to be told why there's none."
+        </p>
+        <p>
           <b>"Click a line's number"</b>
           " for a breakpoint, and give it a condition if you like. Every button below the timeline stops at each hit, in both directions."
         </p>
