@@ -15,6 +15,10 @@ pub fn explain(recording: Recording, position: Int, followed: Lead?) -> Explanat
     result.writes == [id]
   }
 
+  claim if position < recording.steps.size - 1 and followed is some(lead) {
+    every id: Int { result.writes.has(id) == lead.has_write(recording, id) }
+  }
+
   claim if followed is none {
     every id: Int {
       result.writes.has(id) == is_main_write(recording, position, id)

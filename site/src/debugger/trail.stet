@@ -2,7 +2,7 @@
 import ../history/recording { Recording }
 import ../language/flowchart { Flowchart }
 import ./leads { Lead }
-import ./reasons { reason_for }
+import ./reasons { is_reason, reason_for }
 
 // A jump to the step of `lead`, from the position where it was clicked.
 pub data Hop { key lead: Lead, from: Int }
@@ -40,10 +40,10 @@ pub fn Trail.add(edit self, hop: Hop, followed: Lead?) {
 // Whether the lower row's value fed the upper's, or was used to look it up.
 spec fn feeds(recording: Recording, upper: Hop, lower: Hop) -> Bool {
   :write(source) = lower.lead else return false
-  any id in upper.lead.writes(recording) {
-    recording.ledger.writes.get(id)?.working is some(working)
-      and ((any term in working.terms { term is :reading(input) and input.write == source })
-        or any picker in working.pickers { picker.write == source })
+  any id, write in recording.ledger.writes {
+    upper.lead.has_write(recording, id)
+      and ((any term in write.working.terms { term is :reading(input) and input.write == source })
+        or any picker in write.working.pickers { picker.write == source })
   }
 }
 
@@ -57,8 +57,10 @@ fn was_read(recording: Recording, upper: Hop, lower: Hop) -> Bool {
 }
 
 spec fn explains(recording: Recording, chart: Flowchart, upper: Hop, lower: Hop) -> Bool {
+  opaque
+
   feeds(recording, upper, lower)
-    or reason_for(recording, chart, upper.lead.position(recording)) == lower.lead
+    or (upper.lead.step(recording) is some(step) and is_reason(recording, chart, step, lower.lead))
 }
 
 fn is_joined(recording: Recording, chart: Flowchart, upper: Hop, lower: Hop) -> Bool {
@@ -79,6 +81,19 @@ spec fn are_rightly_joined(recording: Recording, chart: Flowchart, chains: [List
   }
 }
 
+proof fn a_row_goes_last(before: [List<Hop>], after: [List<Hop>], hop: Hop) {
+  require before.size > 0 and after.size == before.size
+
+  spec last = before.size - 1
+
+  require after[..last] == before[..last] and after[last] == before[last] + [hop]
+
+  claim after.flat_map(chain => chain) == before.flat_map(chain => chain) + [hop]
+
+  prove before.flat_map(chain => chain) == before[..last].flat_map(chain => chain) + before[last]
+  prove after.flat_map(chain => chain) == after[..last].flat_map(chain => chain) + after[last]
+}
+
 // The rows as they're drawn, where only those of one chain are joined.
 pub fn Trail.chains(self, recording: Recording, chart: Flowchart) -> List<List<Hop>> {
   // Every hop is drawn once, in order.
@@ -92,7 +107,9 @@ pub fn Trail.chains(self, recording: Recording, chart: Flowchart) -> List<List<H
     invariant chains.last()?.last() == @hops[..index].last()
 
     if index > 0 and is_joined(recording, chart, @hops[index - 1], hop) {
+      spec before = chains
       chains[chains.size - 1].push(hop)
+      proof a_row_goes_last(before, chains, hop)
     } else {
       chains.push([hop])
     }

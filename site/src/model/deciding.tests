@@ -1,5 +1,5 @@
-// A plain model of which tests decide a line, and so of why it did or didn't run. It reads the program's tree and
-// the plain interpreter's run, and has no flowchart.
+// A plain model of which tests decide a line, and so of why it did or didn't run. It reads the
+// program's tree and the plain interpreter's run, and has no flowchart.
 import ../language/syntax { Program, Statement }
 import ./plain { PlainFrame, PlainRun }
 
