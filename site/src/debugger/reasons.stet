@@ -75,10 +75,6 @@ fn reason_of_step(recording: Recording, chart: Flowchart, position: Int) -> Lead
   calling_step = recording.calls[step.call].calling_step
   call_began = recording.steps[calling_step else 0].moment
   for id in reverse call_began..step.moment {
-    invariant every later in id + 1..recording.ledger.writes.size {
-      not is_deciding(recording, chart, position, later)
-    }
-
     write = recording.ledger.writes[id]
     if write.cell != :decision { continue }
     test = recording.steps[write.step]

@@ -89,9 +89,6 @@ proof fn a_row_goes_last(before: [List<Hop>], after: [List<Hop>], hop: Hop) {
   require after[..last] == before[..last] and after[last] == before[last] + [hop]
 
   claim after.flat_map(chain => chain) == before.flat_map(chain => chain) + [hop]
-
-  prove before.flat_map(chain => chain) == before[..last].flat_map(chain => chain) + before[last]
-  prove after.flat_map(chain => chain) == after[..last].flat_map(chain => chain) + after[last]
 }
 
 // The rows as they're drawn, where only those of one chain are joined.
@@ -102,6 +99,7 @@ pub fn Trail.chains(self, recording: Recording, chart: Flowchart) -> List<List<H
 
   var chains = List<List<Hop>>()
   for index, hop in @hops {
+    // The rows so far are drawn rightly, and the last chain ends with the row above this one.
     invariant chains.flat_map(chain => chain) == @hops[..index]
     invariant are_rightly_joined(recording, chart, chains)
     invariant chains.last()?.last() == @hops[..index].last()

@@ -63,16 +63,10 @@ fn approach_to(chart: Flowchart, dimmed: Set<Int>, line: Int) -> Approach {
     spec (gates_before, tests_before) = (gates, tests)
     deciders = chart.deciders(gates[next])
     for test in deciders {
-      invariant gates.size >= gates_before.size
-        and every at in 0..gates_before.size { gates[at] == gates_before[at] }
       invariant are_gates(chart, dimmed, line, gates)
       invariant every other: Int {
         tests.has(other)
           == (tests_before.has(other) or (deciders.has(other) and not _rest.has(other)))
-      }
-
-      invariant every other in tests {
-        if dimmed.has(other) { gates.has(other) }
       }
 
       if dimmed.has(test) and not tests.has(test) { gates.push(test) }

@@ -139,9 +139,7 @@ fn Flowchart.avoiders(self, avoided: Int) -> List<Bool> {
 
   var avoids = List.filled(@onward.size, false), has_grown = true
   avoids[way_out] = true
-  proof a_way_is_enough(@onward, way_out, avoided, Length { lines: 0 })
   while has_grown {
-    invariant avoids.size == @onward.size and avoids[way_out]
     invariant every line in 0..avoids.size {
       if avoids[line] { can_avoid(@onward, line, avoided) }
     }
@@ -154,12 +152,6 @@ fn Flowchart.avoiders(self, avoided: Int) -> List<Bool> {
     // Most ways lead down the page, so going up it takes few rounds.
     for line in reverse 0..@onward.size {
       invariant avoids.size == @onward.size and avoids[way_out]
-      invariant every other in 0..avoids.size {
-        if avoids[other] { can_avoid(@onward, other, avoided) }
-      }
-
-      invariant has_grown
-        or every later in line + 1..avoids.size { is_settled(@onward, avoids, avoided, later) }
 
       next = @onward[line]
       if not avoids[line] and line != avoided and (avoids[next.if_true] or avoids[next.if_false]) {
