@@ -1,6 +1,7 @@
 import test_tabs { css, open_tab }
 import ../app { shown }
 import ./editor { run_program }
+import ./reason { because }
 
 with test_tabs
 
@@ -35,4 +36,14 @@ test "the browser has room for the deepest and the greediest programs" {
   expect tab.has_text(css(".problem"), message)
   tab.click("Back into")
   expect tab.count(css(".problem")) == 0
+}
+
+test "a line of output after a long loop leads to the test before the loop" {
+  set_time_limit(120s)
+  tab = open_tab("/#own")
+  run_program(tab, `x = 1; if x > 0; for i in 1 to 9000; x = x + 1; end; print("done"); end`)
+  tab.click("Why? Output line 1")
+  expect because(tab) == "18,004: Line 2 was true | if x > 0"
+  tab.click(css(".reason button"))
+  expect because(tab) == "2: No test decides this line." and tab.count(css(".trail ol")) == 1
 }
