@@ -37,7 +37,7 @@ only been tried in Chromium.
 - A row of the trail is joined to the one above only if it fed that row, is under its "Looked up
   with", or is its step's reason. Any other row begins a new chain, whose "Where you started" leads
   to the step where that row was clicked. Each row gives its step, and the current one stays in sight
-  with its working and its reason.
+  with its working and its reason. To leave room for that, long text in a row or a reason is clipped.
 - A followed call shows the workings of its arguments, and a followed line of output those of its
   values. Their inputs are what fed it.
 - A test *decides* a line if, by the text alone, just one of its outcomes is bound to lead there later
@@ -46,7 +46,9 @@ only been tried in Chromium.
   came out just before a cut-off isn't given as its own reason.
 - "Why not?" takes the run's last test that decides the line, directly or through dimmed test lines.
   That test came out away from the line if its outcome isn't bound to lead to the line or to one of
-  those. A test line that began and never came out isn't dimmed, so nothing is decided through it.
+  those. So a test that was leading to a dimmed test when the program stopped isn't followed, even if
+  its other outcome leads straight to the line. A test line that began and never came out isn't
+  dimmed, so nothing is decided through it.
 - In a stretch of dimmed lines, only the first spells out "Why not?". The rest have a "?" that does
   the same, and is spelled out when it's pointed at or has the focus.
 - Lists draws each list that a variable reaches, and each that This step shows by number and that
@@ -130,17 +132,38 @@ its call and its name. Reading a value is the same lookup as finding its origin.
 **A step's reason is the latest earlier test in that very call that decides its line, or else the
 step that made the call, even when recursive calls run the same lines.**
 
+- Proved: given the flowchart of which line can follow which, a test is found to decide a line exactly
+  when one outcome leaves no way for the call to end without that line, and the other leaves one
+  (language/flowchart.stet).
+- Proved, for any recording and flowchart: the reason that's handed to the page is just that test, or
+  else the call, or none in the main program. It's always at an earlier step (debugger/reasons.stet).
+- Proved: a followed call or line of output lands on the step that made or printed it, and explains
+  just its own arguments or values (debugger/leads.stet).
+- Only tested: drawing the flowchart from the program. Random programs are compared, at every line and
+  step, with a model that reads the program's tree and has no flowchart (model/deciding.tests). They
+  also check that no test that came out away from a line is its reason.
+
 **Of the lines that can be dimmed, exactly those that never began are, and "Why not?" only leads to a
 test that came out away from the line.**
+
+- Proved: of the lines that the parser says can run, the dimmed ones are exactly those that no step
+  began, apart from a function's `end` (debugger/why_not.stet).
+- Proved, for any recording and flowchart: "Why not?" is given the last test that decides the line,
+  directly or through dimmed lines, exactly when that came out away. It's never given one whose
+  outcome was bound to lead to the line, and never says of a function that was called that it wasn't.
+- Only tested, against the same model: which lines can be dimmed, which of the three sentences is
+  said, and that a program that finished is never said to have stopped.
 
 **Two rows of the trail are joined exactly when the lower fed the upper, was used to look it up, or
 is its step's reason.**
 
-- Proved, of the inputs and lookups that the interpreter noted: the chains that are handed to the
-  page have every row once, in order, and join just those rows (debugger/trail.stet).
-- Proved: a click on a new value adds its row, and drops only the rows below the current one, however
-  long the trail is. A click on a value that has a row changes none.
-- Only tested: that the current row and its working are in sight, in three sizes of window.
+- Proved, of the inputs and lookups that the interpreter noted, and of the reasons above: the chains
+  that are handed to the page have every row once, in order, and join just those rows
+  (debugger/trail.stet).
+- Proved: following something new adds its row, and drops only the rows below the current one, however
+  long the trail is. Following something that has a row changes none.
+- Only tested: that the current row, its working and its reason are in sight, in three sizes of
+  window.
 
 **Every existing list that This step shows by number is drawn, and each slot leads to its latest
 write.**
@@ -171,18 +194,20 @@ It's all in site/src, where only state/, views/ and app.stet have vars or views.
 
 | Folder | What's in it |
 |-|-|
-| language/ | Pebble's tokens, syntax and parser |
+| language/ | Pebble's tokens, syntax and parser, and a program's flowchart |
 | history/ | The ledger, and the recording of a run |
 | running/ | The interpreter, which makes a recording |
-| debugger/ | Travel, breakpoints, and what there is to see at a step |
+| debugger/ | Travel, breakpoints, what there is to see at a step, and why a line did or didn't run |
 | cases/ | The programs that come with the page, and those that are shared |
 | model/ | For tests alone: random programs, a plain interpreter, and the checks that use them |
 | state/, views/ | The page |
 
-Of Stet's parts, it uses the look, icons, panes, code_view's `CodeField`, dialog, menus, toasts,
-tooltips and shortcuts. It leaves these:
+Of Stet's parts, it uses the look, icons, panes, code_view's `CodeField`, dialog, menus, floating,
+toasts, tooltips and shortcuts. It leaves these:
 
 - code_view's `Code` and `Lines`, which have no place for breakpoints in the gutter or for names
   that can be clicked. The editor can't be taught Pebble either, so it borrows Python's colors.
+- menus' `Popover` for "Why not?", since that button often travels and opens nothing. Its sentence is
+  in a floating panel.
 - data_table, since the stack and the lists are drawings, with nothing to sort or filter.
 - tree_view, since the calls are drawn against time, and the trail's chains don't branch.
