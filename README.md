@@ -23,6 +23,8 @@ only been tried in Chromium.
   turned away from it, or says why there's none.
 - **Step** into, over or out of calls, forward or backward, or drag along the timeline of calls.
 - **Set a breakpoint** by clicking a line's number, and give it a condition such as `xs[i] > 9`.
+  Put a value such as `best` in its second box, "and this changed", and it stops only where that
+  differs from the last value that it saw on that line, in whichever call.
 - **Solve a case.** Programs has six with a mistake to find and mend, and a place for your own.
 - **Edit** opens the editor, beside a guide to the whole language. Your work is kept in the browser,
   and Share copies a link that holds the program. Help lists the keys.
@@ -34,6 +36,14 @@ only been tried in Chromium.
 - A breakpoint is hit as its line begins, and not again when a call in that line returns. A
   condition can use `len` but no other function, and can't make a list. If it can't be checked, as
   when its variable has no value yet, it doesn't stop, and the page says why.
+- A watched value allows what a condition does, and is worked out as its line begins, even where the
+  condition is false or can't be checked. The first one that's seen isn't a change. A visit at which
+  it can't be worked out, or is a whole list, is skipped, and the last one that was seen is kept.
+- "The last value" always means the last in the run, however you travel, so both directions have the
+  same hits. A number always differs from `true` or `false`.
+- A breakpoint never stops if either box can't be read. Each complaint begins with "Condition" or
+  "Watched value", and counts that box's skipped visits, whatever the other box says. It gives the
+  first one's reason. Whole lists are counted apart, so that another reason can't hide their advice.
 - A row of the trail is joined to the one above only if it fed that row, is under its "Looked up
   with", or is its step's reason. Any other row begins a new chain, whose "Where you started" leads
   to the step where that row was clicked. Each row gives its step, and the current one stays in sight
