@@ -7,12 +7,15 @@ import ../running/meaning { value_of }
 import ../running/memory { Memory }
 import ./conditions { Condition, evaluate }
 import ./travel { Hits }
+import ./watches { Watch, find_changes, look }
 
-// With a blank condition, it stops every time that its line begins.
-pub data Breakpoint { key line: Int, condition: Text = "" }
+// It stops where its line begins, if its condition holds and the value in `watch` has changed.
+// Either may be blank, and then doesn't hold it back.
+pub data Breakpoint { key line: Int, condition: Text = "", watch: Text = "" }
 pub Breakpoint is Json
 
-type Verdict = no_breakpoint | hit | miss | unknown(message: Text)
+// What a breakpoint's condition came to at one step.
+type Verdict = no_breakpoint | met | unmet | unknown(message: Text)
 
 // How one breakpoint fared. `unknowns` counts the visits at which its condition couldn't be
 // checked, and `complaint` has the first one's reason.
@@ -42,12 +45,16 @@ pub fn survey(recording: Recording, breakpoints: [Breakpoint]) -> Survey {
       == should_stop(recording.steps[position], recording.ledger, breakpoints)
   }
 
-  by_line = conditions_by_line(breakpoints)
-  verdicts = recording.steps.map(step => judge(step, recording.ledger, by_line))
-  Survey {
-    hits: Hits(verdicts.map(verdict => verdict == :hit)),
-    tallies: tally_up(recording.steps, verdicts, by_line),
-  }
+  (conditions, watches) = (conditions_by_line(breakpoints), watches_by_line(breakpoints))
+  verdicts = recording.steps.map(step => judge(step, recording.ledger, conditions))
+  sightings = recording.steps.map(step => look(step, recording.ledger, watches))
+  changes = find_changes(recording.steps, sightings)
+  is_hit = List.filled_by(
+    recording.steps.size,
+    position => verdicts[position] == :met
+      and (sightings[position] == :unwatched or changes[position]),
+  )
+  Survey { hits: Hits(is_hit), tallies: tally_up(recording.steps, verdicts, is_hit, conditions) }
 }
 
 spec fn always_stops(step: Step, breakpoints: [Breakpoint]) -> Bool {
@@ -86,29 +93,38 @@ fn conditions_by_line(breakpoints: [Breakpoint]) -> Map<Int, Condition> {
   Map.of(breakpoints, breakpoint => (breakpoint.line, Condition(breakpoint.condition)))
 }
 
+fn watches_by_line(breakpoints: [Breakpoint]) -> Map<Int, Watch> {
+  Map.of(breakpoints, breakpoint => (breakpoint.line, Watch(breakpoint.watch)))
+}
+
 fn judge(step: Step, ledger: Ledger, by_line: Map<Int, Condition>) -> Verdict {
-  claim if result == :hit { step.kind == :line and by_line.has(step.line) }
-  claim if step.kind == :line and by_line.get(step.line) is some(:always) { result == :hit }
+  claim if result == :met { step.kind == :line and by_line.has(step.line) }
+  claim if step.kind == :line and by_line.get(step.line) is some(:always) { result == :met }
   claim if step.kind == :line and by_line.get(step.line) is some(condition) {
-    (result == :hit) == is_met(condition, step, ledger)
+    (result == :met) == is_met(condition, step, ledger)
   }
 
   if step.kind != :line { return :no_breakpoint }
   match by_line.get(step.line) else return :no_breakpoint {
-    :always => :hit
-    :invalid(_) => :miss
+    :always => :met
+    :invalid(_) => :unmet
     :test(expression) => {
       memory = Memory { ledger, moment: step.moment }
       is_true = evaluate(expression, memory, step.call).is_true() catch problem {
         return :unknown(problem.message)
       }
 
-      if is_true { :hit } else { :miss }
+      if is_true { :met } else { :unmet }
     }
   }
 }
 
-fn tally_up(steps: [Step], verdicts: [Verdict], by_line: Map<Int, Condition>) -> Map<Int, Tally> {
+fn tally_up(
+  steps: [Step],
+  verdicts: [Verdict],
+  is_hit: [Bool],
+  by_line: Map<Int, Condition>,
+) -> Map<Int, Tally> {
   var tallies = Map<Int, Tally>()
   for line, condition in by_line {
     tallies[line] = if condition is :invalid(message) {
@@ -122,7 +138,7 @@ fn tally_up(steps: [Step], verdicts: [Verdict], by_line: Map<Int, Condition>) ->
     if verdict == :no_breakpoint { continue }
     edit tally = tallies.get_or_insert(steps[position].line, Tally {})
     tally.visits += 1
-    if verdict == :hit { tally.hits += 1 }
+    if is_hit[position] { tally.hits += 1 }
     if verdict is :unknown(message) {
       tally.unknowns += 1
       if tally.complaint is none { tally.complaint = message }

@@ -4,7 +4,7 @@ import ./travel { Direction, destination }
 const fibonacci = "def f(n); if n < 2; return n; end; return f(n - 1) + f(n - 2); end; x = f(4)"
 
 // The positions where running stops, from one end of the run to the other.
-fn stops(recording: Recording, breakpoints: [Breakpoint], direction: Direction) -> List<Int> {
+pub fn stops(recording: Recording, breakpoints: [Breakpoint], direction: Direction) -> List<Int> {
   hits = survey(recording, breakpoints).hits
   var position = if direction == :forward { 0 } else { recording.last_position() }
   var found = List<Int>()
