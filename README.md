@@ -41,9 +41,9 @@ only been tried in Chromium.
   it can't be worked out, or is a whole list, is skipped, and the last one that was seen is kept.
 - "The last value" always means the last in the run, however you travel, so both directions have the
   same hits. A number always differs from `true` or `false`.
-- A breakpoint never stops if either box can't be read. Each complaint begins with "Condition" or
-  "Watched value", and counts that box's skipped visits, whatever the other box says. It gives the
-  first one's reason. Whole lists are counted apart, so that another reason can't hide their advice.
+- A breakpoint never stops if either box can't be read. Each complaint begins with its box's name,
+  and counts that box's skipped visits, whatever the other box says. It gives the first one's reason.
+  Whole lists are counted apart, so that another reason can't hide their advice.
 - A row of the trail is joined to the one above only if it fed that row, is under its "Looked up
   with", or is its step's reason. Any other row begins a new chain, whose "Where you started" leads
   to the step where that row was clicked. Each row gives its step, and the current one stays in sight

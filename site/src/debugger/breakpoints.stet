@@ -7,7 +7,7 @@ import ../running/meaning { value_of }
 import ../running/memory { Memory }
 import ./conditions { Condition, evaluate }
 import ./travel { Hits }
-import ./watches { Watch, find_changes, look }
+import ./watches { Sighting, Watch, find_changes, look }
 
 // It stops where its line begins, if its condition holds and the value in `watch` has changed.
 // Either may be blank, and then doesn't hold it back.
@@ -17,9 +17,21 @@ pub Breakpoint is Json
 // What a breakpoint's condition came to at one step.
 type Verdict = no_breakpoint | met | unmet | unknown(message: Text)
 
-// How one breakpoint fared. `unknowns` counts the visits at which its condition couldn't be
-// checked, and `complaint` has the first one's reason.
-pub data Tally { visits: Int = 0, hits: Int = 0, unknowns: Int = 0, complaint: Text? = none }
+// What a complaint is about. A whole list has its own, so that another reason can't hide its
+// advice.
+pub table Topic | box: Str {
+  condition     | "Condition"
+  watch         | "“And this changed” box"
+  whole_list    | "“And this changed” box"
+}
+
+const whole_list_advice = "This is a whole list. Watch a slot or len(…) instead."
+
+// `reason` is that of the first visit that was `skipped`, or else why a box's text can't be read.
+pub data Complaint { reason: Text, skipped: Int = 0 }
+
+// How one breakpoint fared.
+pub data Tally { visits: Int = 0, hits: Int = 0, complaints: Map<Topic, Complaint> = Map() }
 
 // `tallies` is keyed by line.
 pub data Survey { hits: Hits, tallies: Map<Int, Tally> }
@@ -54,7 +66,14 @@ pub fn survey(recording: Recording, breakpoints: [Breakpoint]) -> Survey {
     position => verdicts[position] == :met
       and (sightings[position] == :unwatched or changes[position]),
   )
-  Survey { hits: Hits(is_hit), tallies: tally_up(recording.steps, verdicts, is_hit, conditions) }
+
+  var tallies = first_tallies(conditions, watches)
+  for position, step in recording.steps {
+    if verdicts[position] == :no_breakpoint { continue }
+    tallies[step.line].add_visit(verdicts[position], sightings[position], is_hit[position])
+  }
+
+  Survey { hits: Hits(is_hit), tallies }
 }
 
 spec fn always_stops(step: Step, breakpoints: [Breakpoint]) -> Bool {
@@ -119,31 +138,26 @@ fn judge(step: Step, ledger: Ledger, by_line: Map<Int, Condition>) -> Verdict {
   }
 }
 
-fn tally_up(
-  steps: [Step],
-  verdicts: [Verdict],
-  is_hit: [Bool],
-  by_line: Map<Int, Condition>,
-) -> Map<Int, Tally> {
+// Each breakpoint's tally before any visit. Text that can't be read is complained of even then.
+fn first_tallies(conditions: Map<Int, Condition>, watches: Map<Int, Watch>) -> Map<Int, Tally> {
   var tallies = Map<Int, Tally>()
-  for line, condition in by_line {
-    tallies[line] = if condition is :invalid(message) {
-      Tally { complaint: message }
-    } else {
-      Tally {}
-    }
-  }
-
-  for position, verdict in verdicts {
-    if verdict == :no_breakpoint { continue }
-    edit tally = tallies.get_or_insert(steps[position].line, Tally {})
-    tally.visits += 1
-    if is_hit[position] { tally.hits += 1 }
-    if verdict is :unknown(message) {
-      tally.unknowns += 1
-      if tally.complaint is none { tally.complaint = message }
-    }
+  for line, condition in conditions {
+    edit tally = tallies.get_or_insert(line, Tally {})
+    if condition is :invalid(reason) { tally.complaints[:condition] = Complaint { reason } }
+    if watches[line] is :invalid(reason) { tally.complaints[:watch] = Complaint { reason } }
   }
 
   tallies
+}
+
+fn Tally.add_visit(edit self, verdict: Verdict, sighting: Sighting, is_hit: Bool) {
+  @visits += 1
+  if is_hit { @hits += 1 }
+  if verdict is :unknown(reason) { @add_skip(:condition, reason) }
+  if sighting is :unknown(reason) { @add_skip(:watch, reason) }
+  if sighting == :whole_list { @add_skip(:whole_list, whole_list_advice) }
+}
+
+fn Tally.add_skip(edit self, topic: Topic, reason: Str) {
+  @complaints.get_or_insert(topic, Complaint { reason }).skipped += 1
 }

@@ -15,9 +15,16 @@ pub fn stops(recording: Recording, breakpoints: [Breakpoint], direction: Directi
   }
 }
 
-fn tally(source: Str, line: Int, condition: Str) -> Tally? {
-  survey(recorded(source), [Breakpoint { line, condition }]).tallies.get(line)
+fn tally(source: Str, line: Int, condition: Str, watch: Str = "") -> Tally? {
+  survey(recorded(source), [Breakpoint { line, condition, watch }]).tallies.get(line)
 }
+
+fn only(topic: Topic, skipped: Int, reason: Str) -> Map<Topic, Complaint> {
+  Map.of([topic], key => (key, Complaint { reason, skipped }))
+}
+
+const no_calls =
+  "A breakpoint can use variables, slots and len(…), but can't make lists or call functions."
 
 test "a condition sees the variables of the call that's running" {
   recording = recorded(fibonacci)
@@ -41,10 +48,39 @@ test "the first and last lines are hit from both sides" {
 test "a condition that can't be checked doesn't stop, and says why" {
   source = "for i in 1 to 2; end"
   expect tally(source, 1, "i == 1")
-    == Tally { visits: 3, hits: 1, unknowns: 1, complaint: "i has no value here." }
+    == Tally { visits: 3, hits: 1, complaints: only(:condition, 1, "i has no value here.") }
   expect tally(source, 1, "i ==")
-    == Tally { visits: 3, complaint: "Expected a value, but the line ends." }
-  expect tally("a = [1]; b = 1", 2, "pop(a) == 1")?.unknowns == 1
+    == Tally { visits: 3, complaints: only(:condition, 0, "Expected a value, but the line ends.") }
+  expect tally("a = [1]; b = 1", 2, "pop(a) == 1")?.complaints == only(:condition, 1, no_calls)
+}
+
+test "a value that can't be watched says why, even where the condition is false" {
+  source = "xs = [4, 4, 6]; for i in [0, 7, 1, 8, 2]; print(i); end"
+  (watch, complaints) = each(
+    ("xs[i]", only(:watch, 2, "xs has no slot 7. Its slots go from 0 to 2.")),
+    ("xs", only(:whole_list, 5, "This is a whole list. Watch a slot or len(…) instead.")),
+    ("pop(xs)", only(:watch, 5, no_calls)),
+    ("[i]", only(:watch, 5, no_calls)),
+    ("xs +", only(:watch, 0, "Expected a value, but the line ends.")),
+  )
+  expect tally(source, 3, "false", watch: watch) == Tally { visits: 5, complaints }
+}
+
+test "no complaint hides another" {
+  found = tally("for i in 1 to 3; xs = [i]; end", 2, "1 / (i - 3) < 0", watch: "xs")
+  expect found?.complaints == Map.of(
+    [
+      (Topic.condition, 1, "A number can't be divided by zero."),
+      (Topic.watch, 1, "xs has no value here."),
+      (Topic.whole_list, 2, whole_list_advice),
+    ],
+    ((topic, skipped, reason)) => (topic, Complaint { reason, skipped }),
+  )
+}
+
+test "text that can't be read is complained of on a line that never ran" {
+  found = tally("if false; x = 1; end", 2, "(", watch: "x x") else panic("it has a breakpoint")
+  expect found.visits == 0 and found.complaints.keys() == [:condition, :watch]
 }
 
 test "backward meets the same hits as forward" (picks: List<(u8, u8)>) {

@@ -16,6 +16,7 @@ pub fn Condition.new(text: Str) -> Condition {
   Condition.test(read_expression(text)) catch error { :invalid(error.message) }
 }
 
+// A watched value is worked out by this too, so its messages mustn't name either box.
 pub fn evaluate(expression: Expression, memory: Memory, call: Int) -> Traced fails Problem {
   claim if succeeds { value_of(expression, memory, call) == result.value }
   claim if fails { value_of(expression, memory, call) is none }
@@ -35,7 +36,7 @@ pub fn evaluate(expression: Expression, memory: Memory, call: Int) -> Traced fai
     :slot(list, index) => memory.slot(evaluate(list, memory, call), evaluate(index, memory, call))
     :call("len", [list]) => memory.length(evaluate(list, memory, call))
     :call(_, _) | :list(_) => fail Problem {
-      message: "A condition can use variables, slots and len(…), but can't make lists or call functions.",
+      message: "A breakpoint can use variables, slots and len(…), but can't make lists or call functions.",
     }
   }
 }

@@ -10,15 +10,16 @@ test "an `and` or an `or` that's settled by its left side leaves its right side 
     == Tally { visits: 3, hits }
 }
 
-test "whatever is typed as a condition, its line's visits are counted" (
+test "whatever is typed in either box, its line's visits are counted" (
   picks: List<u8>,
   stray: Text,
 ) {
   words = `xs i len ( ) [ ] , 0 - / == = < not and " #`.split(' ').list()
   jumble = picks.map(pick => words[Int(pick) % words.size]).join(" ")
-  condition: Text = each(jumble, jumble + stray, "{"-".repeat(246)}i == 1")
+  text: Text = each(jumble, jumble + stray, "{"-".repeat(246)}i == 1")
+  breakpoint = each(Breakpoint { line: 3, condition: text }, Breakpoint { line: 3, watch: text })
   recording = recorded("xs = [1]; for i in 0 to 1; print(i); end")
-  expect survey(recording, [Breakpoint { line: 3, condition }]).tallies[3].visits == 2
+  expect survey(recording, [breakpoint]).tallies[3].visits == 2
 }
 
 const operands: List<Text> = [
@@ -36,7 +37,7 @@ test "a condition gets the answer or the complaint that an `if` would" {
       )
       tally = survey(recording, [Breakpoint { line: 5, condition }]).tallies[5]
       expect tally.hits == recording.output.size
-      expect tally.complaint == recording.problem?.message
+      expect tally.complaints.get(:condition)?.reason == recording.problem?.message
     }
   }
 }

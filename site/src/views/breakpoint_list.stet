@@ -1,6 +1,6 @@
 // The breakpoints, each with its condition and how often that's met.
 import icons { Icon }
-import ../debugger/breakpoints { Breakpoint, Tally }
+import ../debugger/breakpoints { Breakpoint, Complaint, Topic }
 import ../state/session
 import ../state/workspace
 
@@ -40,15 +40,14 @@ view Row(breakpoint: Breakpoint) {
     >
       <Icon name={icons.x}/>
     </button>
-    if complaint(tally) is some(text) { <p class="complaint">{text}</p> }
+    for topic in Topic.all {
+      complaint = tally.complaints.get(topic) else continue
+      <p class="complaint"><b>"{topic.box}."</b> " " <span>{wording(complaint)}</span></p>
+    }
   </li>
 }
 
-fn complaint(tally: Tally) -> Text? {
-  reason = try tally.complaint
-  if tally.unknowns == 0 {
-    reason
-  } else {
-    "Skipped {tally.unknowns.with_noun("visit", "visits")}: {reason}"
-  }
+fn wording(complaint: Complaint) -> Text {
+  if complaint.skipped == 0 { return complaint.reason }
+  "Skipped {complaint.skipped.with_noun("visit", "visits")}: {complaint.reason}"
 }

@@ -26,6 +26,7 @@ test "a half-typed or mistaken condition says what's wrong, and doesn't stop" {
   expect tab.is_visible("A single “=” stores a value. To compare two, write “==”.")
   tab.type("Condition for line 9", "j == 1")
   expect tab.is_visible("Skipped 3 visits: j has no value here.")
+  expect tab.texts(css(".complaint")) == ["Condition. Skipped 3 visits: j has no value here."]
   expect lines_after(tab, ["Run back"]) == ""
   tab.press_in("Condition for line 9", "r")
   expect shown(tab, "#position b") == "0"
