@@ -23,6 +23,12 @@ pub fn Document.set_condition(edit self, line: Int, condition: Str) {
   }
 }
 
+pub fn Document.set_watch(edit self, line: Int, watch: Str) {
+  for edit breakpoint in @breakpoints {
+    if breakpoint.line == line { breakpoint.watch = watch }
+  }
+}
+
 // Each breakpoint moves with its line, and goes if that's deleted or can no longer run.
 pub fn Document.rewrite(edit self, source: Str) {
   moves = moved_lines(lines_of(@source), lines_of(source))

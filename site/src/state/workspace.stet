@@ -53,6 +53,8 @@ pub fn toggle_breakpoint(line: Int) { change(it => it.toggle_breakpoint(line)) }
 
 pub fn set_condition(line: Int, condition: Str) { change(it => it.set_condition(line, condition)) }
 
+pub fn set_watch(line: Int, watch: Str) { change(it => it.set_watch(line, watch)) }
+
 pub fn begin_editing() { @editing = @case.id }
 
 pub fn keep_draft(text: Str) {

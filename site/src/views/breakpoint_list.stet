@@ -1,4 +1,4 @@
-// The breakpoints, each with its condition and how often that's met.
+// The breakpoints, each with its condition, the value that it watches and how often it's hit.
 import icons { Icon }
 import ../debugger/breakpoints { Breakpoint, Complaint, Topic }
 import ../state/session
@@ -19,17 +19,33 @@ view Row(breakpoint: Breakpoint) {
   line = breakpoint.line
   tally = session.survey.tallies.get(line) else return
 
-  <li>
-    <span class="where">"Line {line} if"</span>
-    <input
-      aria-label="Condition for line {line}"
-      placeholder="always, or try i == 2"
-      autocomplete="off"
-      autocapitalize="off"
-      spellcheck="false"
-      value={breakpoint.condition}
-      on.input={workspace.set_condition(line, value)}
-    />
+  // What's typed may bring a complaint, which mustn't be left scrolled out of sight.
+  <li
+    id="breakpoint-{line}"
+    class="breakpoint"
+    on.input={Window.scroll_into_view("breakpoint-{line}")}
+  >
+    <span class="where">"Line {line}"</span>
+    <div class="boxes">
+      <label>
+        "if"
+        <Field
+          name="Condition for line {line}"
+          hint="always, or try i == 2"
+          text={breakpoint.condition}
+          on.write={workspace.set_condition(line, value)}
+        />
+      </label>
+      <label>
+        "and this changed"
+        <Field
+          name="And this changed, for line {line}"
+          hint="optional"
+          text={breakpoint.watch}
+          on.write={workspace.set_watch(line, value)}
+        />
+      </label>
+    </div>
     <span class="note tally">
       "{tally.hits.with_noun("hit", "hits")} in {tally.visits.with_noun("visit", "visits")}"
     </span>
@@ -45,6 +61,18 @@ view Row(breakpoint: Breakpoint) {
       <p class="complaint"><b>"{topic.box}."</b> " " <span>{wording(complaint)}</span></p>
     }
   </li>
+}
+
+view Field(name: Str, hint: Str, text: Str, on.write: Text) {
+  <input
+    aria-label={name}
+    placeholder={hint}
+    autocomplete="off"
+    autocapitalize="off"
+    spellcheck="false"
+    value={text}
+    on.input={on.write(value)}
+  />
 }
 
 fn wording(complaint: Complaint) -> Text {

@@ -1,5 +1,8 @@
-import test_tabs { css, open_tab }
-import ../app { lines_after, shown }
+import test_tabs { BrowserTab, css, open_blank_tab, open_tab, wait }
+import ../app { lines_after, open_program, shown }
+import ../debugger/watches { best_so_far }
+import ./editor { run_program }
+import ./layout { is_within }
 
 with test_tabs
 
@@ -38,4 +41,134 @@ test "a breakpoint is removed from the gutter or from the list" {
   tab.click("Remove the breakpoint on line 7")
   expect shown(tab, ".gutter[aria-pressed=true]") == "2"
   expect lines_after(tab, ["Run back"]) == "2"
+}
+
+pub fn watch_box(line: Int) -> Text { "And this changed, for line {line}" }
+
+fn open_watching(source: Str, line: Int, watch: Str) -> BrowserTab {
+  tab = open_program(source)
+  tab.click("Breakpoint on line {line}")
+  tab.type(watch_box(line), watch)
+  tab
+}
+
+// Presses a button again and again, and returns the steps that it stops at before it's disabled.
+pub fn stops_of(tab: BrowserTab, button: Str) -> Text {
+  var stops = List<Text>()
+  loop {
+    tab.click(button)
+    if tab.is_disabled(button) { return stops.join(" ") }
+    stops.push(shown(tab, "#position b"))
+  }
+}
+
+test "the buttons, the counts and the timeline's marks follow a watched value" {
+  set_time_limit(120s)
+  tab = open_watching(best_so_far, 3, "best")
+  expect stops_of(tab, "Run back") == "18 11 6" and stops_of(tab, "Run") == "6 11 18"
+  expect tab.texts(css(".tally")) == ["3 hits in 7 visits"] and tab.count(css("path.hit")) == 3
+  expect tab.texts(css("#hit")) == ["3 breakpoint hits"] and shown(tab, ".conditional") == "3"
+
+  tab.type("Condition for line 3", "x < 4")
+  expect stops_of(tab, "Run back") == "6" and tab.texts(css(".tally")) == ["1 hit in 7 visits"]
+  expect tab.attribute(css("path.hit"), "d") == "M28.6 8.2v0.01"
+  expect tab.count(css(".complaint")) == 0
+
+  tab.type(watch_box(3), "best +")
+  expect stops_of(tab, "Run") == "" and tab.count(css("path.hit")) == 0
+  expect tab.texts(css(".complaint"))
+    == ["“And this changed” box. Expected a value, but the line ends."]
+}
+
+test "a value that can't be watched says why, and each complaint names its box" {
+  tab = open_watching("xs = [4, 4, 6]; for i in [0, 7, 1, 7, 2]; print(i); end", 3, "xs[i]")
+  expect stops_of(tab, "Run back") == "11"
+  expect tab.texts(css(".complaint"))
+    == ["“And this changed” box. Skipped 2 visits: xs has no slot 7. Its slots go from 0 to 2."]
+
+  tab.type(watch_box(3), "xs")
+  expect stops_of(tab, "Run") == ""
+  tab.type("Condition for line 3", "j > 0")
+  expect tab.texts(css(".complaint")) == [
+    "Condition. Skipped 5 visits: j has no value here.",
+    "“And this changed” box. Skipped 5 visits: This is a whole list. Watch a slot or len(…) instead.",
+  ]
+}
+
+test "stepping over and out stop inside a call only where the value has changed" {
+  set_time_limit(120s)
+  tab = open_watching(
+    `def show(n); print(n); end; def three(); show(1); show(1); show(2); end; three(); print("done")`,
+    2,
+    "n",
+  )
+  for (button, from) in [("Step over", 1), ("Step out", 2), ("Back over", 16), ("Back out", 14)] {
+    tab.type("Timeline", "{from}")
+    tab.click(button)
+    expect shown(tab, "#position b") == "11" and shown(tab, ".running h3") == "show(2)"
+    expect tab.texts(css("#hit")) == ["At hit 1 of 1"]
+  }
+}
+
+test "a watched value outlasts a reload, and moves with its breakpoint" {
+  set_time_limit(120s)
+  tab = open_watching(best_so_far, 3, "best")
+  tab.reload()
+  run_program(tab, "# The best so far; {best_so_far}")
+  expect shown(tab, ".gutter[aria-pressed=true]") == "4" and tab.value(watch_box(4)) == "best"
+  expect stops_of(tab, "Run back") == "18 11 6"
+  tab.type(watch_box(4), "")
+  expect tab.texts(css(".tally")) == ["7 hits in 7 visits"] and shown(tab, ".conditional") == ""
+}
+
+test "breakpoints that were saved before they could watch stop where they did" {
+  tab = open_tab("/#own")
+  tab.store(
+    :local,
+    "hindsight",
+    `{"documents":{"own":{"source":"for i in 1 to 3\n  print(i)\nend\nprint(0)","draft":null,`
+      + `"breakpoints":[{"line":2,"condition":"i > 1"},{"line":4,"condition":""}]}}}`,
+  )
+  tab.reload()
+  expect tab.value("Condition for line 2") == "i > 1" and tab.value(watch_box(2)) == ""
+  expect stops_of(tab, "Run back") == "8 6 4"
+}
+
+test "two tabs each fill in a box of the same breakpoint" {
+  (tab, other) = (open_watching(best_so_far, 3, "x"), open_program(best_so_far))
+  other.type("Condition for line 3", "x < 4")
+  tab.type(watch_box(3), "best")
+  for either in [tab, other] { expect either.texts(css(".tally")) == ["1 hit in 7 visits"] }
+}
+
+test "Tab leads from the condition to the second box, where the keys type and don't step" {
+  tab = open_watching(best_so_far, 3, "")
+  tab.press_in("Condition for line 3", "tab")
+  expect tab.is_focused(watch_box(3))
+  for key in ["x", "left", "shift+r"] { tab.press(key) }
+  expect tab.value(watch_box(3)) == "Rx" and tab.texts(css("#position")) == ["Step 21 of 21"]
+  tab.press("tab")
+  expect tab.is_focused("Remove the breakpoint on line 3")
+}
+
+test "the boxes are side by side, and a complaint comes into sight, even on a phone" {
+  set_time_limit(120s)
+  (width, height) = each((1280, 800), (960, 640), (320, 700))
+  tab = open_blank_tab()
+  tab.add_touch_screen()
+  tab.visit("/")
+  tab.resize(width, height)
+  for line in [2, 3, 7, 8, 9] {
+    tab.tap("Breakpoint on line {line}")
+    wait(1s)  // Or the next tap would be taken for a double press.
+  }
+
+  tab.tap(watch_box(9))
+  expect tab.is_focused(watch_box(9))
+  tab.type(watch_box(9), "a_very_long_name".repeat(4))
+
+  (left, right) = (tab.bounding_box("Condition for line 9"), tab.bounding_box(watch_box(9)))
+  expect left.y == right.y and left.x + left.width < right.x
+  expect is_within(tab, "#breakpoint-9:has(.complaint)", [".breakpoints", "main"])
+  for part in ["html", "main", ".breakpoints"] { expect not tab.overflows_horizontally(css(part)) }
 }

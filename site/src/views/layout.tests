@@ -18,7 +18,7 @@ test "a long program scrolls to its current line" {
 }
 
 // Whether none of these boxes cuts off the part's top or bottom. Scrolling rounds to a pixel.
-fn is_within(tab: BrowserTab, part: Str, boxes: [Str]) -> Bool {
+pub fn is_within(tab: BrowserTab, part: Str, boxes: [Str]) -> Bool {
   inner = tab.bounding_box(css(part))
   boxes
     .map(selector => tab.bounding_box(css(selector)))

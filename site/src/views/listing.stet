@@ -71,7 +71,7 @@ view Gutter(line: Int) {
     <button
       id="gutter-{line}"
       class="plain gutter"
-      class.conditional={@breakpoint is some(set) and not set.condition.is_blank()}
+      class.conditional={@breakpoint is some(set) and not (set.condition + set.watch).is_blank()}
       aria-label="Breakpoint on line {line}"
       aria-pressed={@breakpoint is not none}
       on.click={workspace.toggle_breakpoint(line)}
