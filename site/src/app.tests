@@ -111,6 +111,14 @@ test "the help explains both questions" {
   }
 }
 
+test "the help explains a breakpoint's second box" {
+  tab = open_tab("/")
+  tab.click("Help")
+  for words in ["“And this changed”", "The first value isn't a change.", "watch a slot"] {
+    expect tab.has_text(css(".help"), words)
+  }
+}
+
 test "random clicking and typing never breaks the page" {
   set_time_limit(120s)
   open_tab(each("/#twins", "/#search", "/#prime")).run_random_steps(60)

@@ -33,6 +33,18 @@ pub view Help(on.close) {
           <b>"Click a line's number"</b>
           " for a breakpoint, and give it a condition if you like. Every button below the timeline stops at each hit, in both directions."
         </p>
+        <p>
+          <b>"“And this changed”"</b>
+          " is a breakpoint's second box. Give it a value to watch, such as "
+          <code>"best"</code>
+          ", "
+          <code>"xs[0]"</code>
+          " or "
+          <code>"sum > 100"</code>
+          ". It then stops only if the condition holds and the value differs from the last one that it saw on that line, in any call. The first value isn't a change. For a list, watch a slot or its "
+          <code>"len"</code>
+          "."
+        </p>
         <p><b>"Drag along the timeline,"</b> " where each bar is a call, to go anywhere."</p>
       </div>
       <shortcuts.Sheet commands={transport.commands()}/>
