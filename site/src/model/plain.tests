@@ -312,6 +312,12 @@ fn list_of(worked: Worked) -> Int {
   if worked.value is :list(list) { list } else { fail Crash {} }
 }
 
+// What an expression that only reads would come to if it were run at this pause.
+pub fn Pause.value_of(self, expression: Expression) -> Value? {
+  var run = PlainRun { functions: Map(), frames: @frames, lists: @lists }
+  some(run.value(expression).value) catch _ { none }
+}
+
 pub fn PlainRun.has_begun(self, line: Int) -> Bool {
   @pauses.any(pause => pause.kind == :line and pause.frames.last()?.line == line)
 }
