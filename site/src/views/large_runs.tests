@@ -1,5 +1,6 @@
 import test_tabs { css, open_tab }
 import ../app { shown }
+import ./breakpoint_list { stops_of, watch_box }
 import ./editor { run_program }
 import ./reason { because }
 
@@ -46,4 +47,15 @@ test "a line of output after a long loop leads to the test before the loop" {
   expect because(tab) == "18,004: Line 2 was true | if x > 0"
   tab.click(css(".reason button"))
   expect because(tab) == "2: No test decides this line." and tab.count(css(".trail ol")) == 1
+}
+
+test "a watched value stops a long loop only where it has changed" {
+  set_time_limit(120s)
+  tab = open_tab("/#own")
+  run_program(tab, "s = 0; for i in 1 to 9000; s = s + i; end; print(s)")
+  tab.click("Breakpoint on line 3")
+  tab.type(watch_box(3), "i / 3000")
+  expect tab.texts(css(".tally")) == ["3 hits in 9,000 visits"]
+  expect stops_of(tab, "Run back") == "18,001 12,001 6,001"
+  expect stops_of(tab, "Run") == "6,001 12,001 18,001"
 }
