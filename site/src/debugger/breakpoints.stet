@@ -7,7 +7,7 @@ import ../running/meaning { value_of }
 import ../running/memory { Memory }
 import ./conditions { Condition, evaluate }
 import ./travel { Hits }
-import ./watches { Sighting, Watch, find_changes, look }
+import ./watches { Sighting, Watch, find_changes, has_changed, look, value_seen }
 
 // It stops where its line begins, if its condition holds and the value in `watch` has changed.
 // Either may be blank, and then doesn't hold it back.
@@ -46,15 +46,32 @@ pub fn survey(recording: Recording, breakpoints: [Breakpoint]) -> Survey {
     any breakpoint in breakpoints { breakpoint.line == recording.steps[hit].line }
   }
 
-  // A breakpoint with no condition is hit whenever its line begins.
+  // A breakpoint with both boxes blank is hit whenever its line begins.
   claim every position in 0..recording.steps.size {
     if always_stops(recording.steps[position], breakpoints) { result.hits.positions.has(position) }
   }
 
-  // A step is a hit exactly when it begins a line whose breakpoint's condition is true just then.
+  // A step is a hit exactly when it begins a line whose breakpoint's condition is true just then,
+  // and whose watched value, if it has one, has changed.
   claim every position in 0..recording.steps.size {
     result.hits.positions.has(position)
-      == should_stop(recording.steps[position], recording.ledger, breakpoints)
+      == (condition_allows(recording.steps[position], recording.ledger, breakpoints)
+        and watch_allows(recording, position, breakpoints))
+  }
+
+  // Breakpoints that watch nothing, as all those that were saved before, go by their conditions
+  // alone.
+  claim if breakpoints.all(breakpoint => breakpoint.watch.is_blank()) {
+    every position in 0..recording.steps.size {
+      result.hits.positions.has(position)
+        == condition_allows(recording.steps[position], recording.ledger, breakpoints)
+    }
+  }
+
+  // Nobody is stopped to look at a value that has been the same at every visit so far, or has none.
+  claim every hit in result.hits.positions {
+    watch_on(recording.steps[hit].line, breakpoints) is :nothing
+      or has_had_another_value(recording, hit, watch_on(recording.steps[hit].line, breakpoints))
   }
 
   (conditions, watches) = (conditions_by_line(breakpoints), watches_by_line(breakpoints))
@@ -80,15 +97,39 @@ spec fn always_stops(step: Step, breakpoints: [Breakpoint]) -> Bool {
   step.kind == :line
     and breakpoints.any(breakpoint => breakpoint.line == step.line)
     and breakpoints.all(
-      breakpoint => breakpoint.line != step.line or breakpoint.condition.is_blank()
+      breakpoint => breakpoint.line != step.line
+        or (breakpoint.condition.is_blank() and breakpoint.watch.is_blank())
     )
 }
 
 // The page gives a line one breakpoint at most. If it were given several, the last would count.
-spec fn should_stop(step: Step, ledger: Ledger, breakpoints: [Breakpoint]) -> Bool {
+spec fn condition_allows(step: Step, ledger: Ledger, breakpoints: [Breakpoint]) -> Bool {
   step.kind == :line
     and breakpoints.last_where(breakpoint => breakpoint.line == step.line) is some(breakpoint)
     and is_met(Condition(breakpoint.condition), step, ledger)
+}
+
+spec fn watch_on(line: Int, breakpoints: [Breakpoint]) -> Watch {
+  breakpoint = breakpoints.last_where(other => other.line == line) else return :nothing
+  Watch(breakpoint.watch)
+}
+
+spec fn watch_allows(recording: Recording, position: Int, breakpoints: [Breakpoint]) -> Bool {
+  require 0 <= position < recording.steps.size
+
+  watch = watch_on(recording.steps[position].line, breakpoints)
+  watch is :nothing or has_changed(watch, recording.steps, recording.ledger, position)
+}
+
+spec fn has_had_another_value(recording: Recording, position: Int, watch: Watch) -> Bool {
+  require 0 <= position < recording.steps.size
+
+  step = recording.steps[position]
+  value_seen(watch, step, recording.ledger) is some(now) and any earlier in 0..position {
+    recording.steps[earlier].line == step.line
+      and value_seen(watch, recording.steps[earlier], recording.ledger) is some(before)
+      and before != now
+  }
 }
 
 spec fn is_met(condition: Condition, step: Step, ledger: Ledger) -> Bool {
@@ -113,6 +154,10 @@ fn conditions_by_line(breakpoints: [Breakpoint]) -> Map<Int, Condition> {
 }
 
 fn watches_by_line(breakpoints: [Breakpoint]) -> Map<Int, Watch> {
+  claim every line: Int {
+    (result.get(line) else Watch.nothing) == watch_on(line, breakpoints)
+  }
+
   Map.of(breakpoints, breakpoint => (breakpoint.line, Watch(breakpoint.watch)))
 }
 

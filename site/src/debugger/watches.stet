@@ -5,14 +5,40 @@ import ../history/steps { Step }
 import ../language/line_reader { read_expression }
 import ../language/syntax { Expression }
 import ../language/values { Value }
+import ../running/meaning { value_of }
 import ../running/memory { Memory }
 import ./conditions { evaluate }
 
 pub type Watch = nothing | value(Expression) | invalid(message: Text)
 
 pub fn Watch.new(text: Str) -> Watch {
+  claim (result is :nothing) == text.is_blank()
+
   if text.is_blank() { return :nothing }
   Watch.value(read_expression(text)) catch error { :invalid(error.message) }
+}
+
+// The number or truth that a watch comes to as a step begins its line, if it comes to one.
+pub spec fn value_seen(watch: Watch, step: Step, ledger: Ledger) -> Value? {
+  (:value(expression), :line) = (watch, step.kind) else return none
+  value = try value_of(expression, Memory { ledger, moment: step.moment }, step.call)
+  if value is :list(_) { none } else { value }
+}
+
+// Whether a watch has a value at a step, and had another the last time that it had one on that
+// line.
+pub spec fn has_changed(watch: Watch, steps: [Step], ledger: Ledger, position: Int) -> Bool {
+  require 0 <= position < steps.size
+
+  line = steps[position].line
+  value_seen(watch, steps[position], ledger) is some(now) and any earlier in 0..position {
+    steps[earlier].line == line
+      and value_seen(watch, steps[earlier], ledger) is some(before)
+      and before != now
+      and every between in earlier + 1..position {
+        steps[between].line != line or value_seen(watch, steps[between], ledger) is none
+      }
+  }
 }
 
 // What was seen at one step. A list is the same list whatever is in it, so it can't be watched.
@@ -20,6 +46,13 @@ pub type Sighting = unwatched | unreadable | seen(Value) | whole_list | unknown(
 
 // `by_line` has each breakpoint's watch.
 pub fn look(step: Step, ledger: Ledger, by_line: Map<Int, Watch>) -> Sighting {
+  spec watch = by_line.get(step.line) else Watch.nothing
+  claim (result == :unwatched) == (step.kind != :line or watch is :nothing)
+  claim match value_seen(watch, step, ledger) {
+    some(value) => result == :seen(value)
+    none => result is not :seen(_)
+  }
+
   if step.kind != :line { return :unwatched }
   match by_line.get(step.line) else return :unwatched {
     :nothing => :unwatched
@@ -37,8 +70,24 @@ pub fn look(step: Step, ledger: Ledger, by_line: Map<Int, Watch>) -> Sighting {
 
 // Says for each step whether it saw a value that differs from the last one seen on its line.
 pub fn find_changes(steps: [Step], sightings: [Sighting]) -> List<Bool> {
+  require sightings.size == steps.size
+  claim result.size == steps.size
+  claim every position in 0..steps.size { result[position] == differs(steps, sightings, position) }
+
   var changes = List<Bool>(), last_seen_at = Map<Int, Int>()
   for position, step in steps {
+    invariant changes.size == position
+    invariant every done in 0..position { changes[done] == differs(steps, sightings, done) }
+    invariant every line, at in last_seen_at {
+      0 <= at < position and steps[at].line == line and sightings[at] is :seen(_)
+    }
+
+    invariant every done in 0..position {
+      if sightings[done] is :seen(_) {
+        last_seen_at.get(steps[done].line) is some(at) and done <= at
+      }
+    }
+
     if sightings[position] is :seen(_) {
       changes.push(
         last_seen_at.get(step.line) is some(earlier) and sightings[earlier] != sightings[position]
@@ -50,4 +99,18 @@ pub fn find_changes(steps: [Step], sightings: [Sighting]) -> List<Bool> {
   }
 
   changes
+}
+
+spec fn differs(steps: [Step], sightings: [Sighting], position: Int) -> Bool {
+  require 0 <= position < steps.size and sightings.size == steps.size
+
+  line = steps[position].line
+  sightings[position] is :seen(_) and any earlier in 0..position {
+    steps[earlier].line == line
+      and sightings[earlier] is :seen(_)
+      and sightings[earlier] != sightings[position]
+      and every between in earlier + 1..position {
+        steps[between].line != line or sightings[between] is not :seen(_)
+      }
+  }
 }
