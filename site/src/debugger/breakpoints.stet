@@ -59,8 +59,7 @@ pub fn survey(recording: Recording, breakpoints: [Breakpoint]) -> Survey {
         and watch_allows(recording, position, breakpoints))
   }
 
-  // Breakpoints that watch nothing, as all those that were saved before, go by their conditions
-  // alone.
+  // Breakpoints that watch nothing, such as those saved long ago, go by their conditions alone.
   claim if breakpoints.all(breakpoint => breakpoint.watch.is_blank()) {
     every position in 0..recording.steps.size {
       result.hits.positions.has(position)
