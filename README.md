@@ -41,6 +41,7 @@ only been tried in Chromium.
   it can't be worked out, or is a whole list, is skipped, and the last one that was seen is kept.
 - "The last value" always means the last in the run, however you travel, so both directions have the
   same hits. A number always differs from `true` or `false`.
+- A breakpoint is drawn as a diamond if either of its boxes is filled in.
 - A breakpoint never stops if either box can't be read. Each complaint begins with its box's name,
   and counts that box's skipped visits, whatever the other box says. It gives the first one's reason.
   Whole lists are counted apart, so that another reason can't hide their advice.
@@ -97,13 +98,23 @@ The hits are found once for a recording, and both directions use that list.
 - Proved, for any recording and breakpoints: running forward from the start stops at each hit in
   order and nowhere else, and running back from the finish stops at the same ones in reverse
   (debugger/symmetry.stet). No kind of step skips a hit (debugger/travel.stet).
+
+**A breakpoint stops exactly where its condition holds and its watched value has changed.**
+
 - Proved: a step is a hit exactly when it begins a line with a breakpoint whose condition is blank,
-  or is true just then in the running call (debugger/breakpoints.stet). What's true is defined
-  once, with the arithmetic and the short circuits of `and` and `or` (running/meaning.stet).
+  or is true just then in the running call, and whose second box is blank or has changed
+  (debugger/breakpoints.stet). It has changed if it comes to a number, `true` or `false` there, and
+  came to another the last time that it came to any as that line began, in whichever call
+  (debugger/watches.stet). What each box comes to is defined once, with the arithmetic and the short
+  circuits of `and` and `or` (running/meaning.stet).
+- Proved: a value that has been the same at every visit so far never stops the run, and breakpoints
+  that watch nothing go by their conditions alone.
 - Proved: for any expression that could be a condition, the running program gets the value that a
   condition would, and stops where one can't be checked, unless the run is cut off
   (running/expressions.stet).
-- Only tested: reading a condition's text, the counts of hits and visits, and the complaints.
+- Only tested: reading either box's text, the counts of hits and visits, the complaints, and that
+  breakpoints saved before there was a second box open with it blank. On random programs, the stops,
+  the counts and a watch's skipped visits are compared with a plain debugger's (model/stopping.tests).
 
 **Stepping into, over and out land where they should, in both directions.** All of these are proved,
 and a hit or an end of the run cuts any of them short (debugger/travel.stet, debugger/landing.stet).
