@@ -92,32 +92,46 @@ only been tried in Chromium.
 
 ## Its rules
 
-**Running backward stops at exactly the same breakpoint hits as running forward, in reverse order.**
-The hits are found once for a recording, and both directions use that list.
+The page runs a program once and records it. Most of the proofs are about what's read from that
+recording, and hold for any recording. A *write* is one value that it remembers: a variable, a slot,
+a list's length, a test's outcome, or a value that's returned or printed.
 
-- Proved, for any recording and breakpoints: running forward from the start stops at each hit in
-  order and nowhere else, and running back from the finish stops at the same ones in reverse
-  (debugger/symmetry.stet). No kind of step skips a hit (debugger/travel.stet).
+These are only tested, and the rules below rest on them:
+
+- **That the recording is right:** that the interpreter runs the right lines and calls, writes to the
+  right places, and notes the right inputs. Random programs that use all of Pebble are compared, at
+  every write and step, with a plain interpreter that shares only the parser (model/).
+- **Reading text:** parsing a program or a breakpoint's boxes, and drawing the flowchart of which
+  line can follow which. What's found from the flowchart is compared, on random programs, with a
+  model that has none (model/deciding.tests).
+- **The page itself:** what each button and click asks of the proved code, all that's drawn, saving,
+  sharing, and moving breakpoints after an edit.
+
+No proof rules out a panic, so indexes are checked as the page runs. REVIEWS.md lists the known bugs.
+
+**Running backward stops at exactly the same breakpoint hits as running forward, in reverse order.**
+
+- Proved: running forward from the start stops at each hit in order and nowhere else, and running
+  back from the finish stops at the same ones in reverse (debugger/symmetry.stet). No kind of step
+  skips a hit (debugger/travel.stet).
 
 **A breakpoint stops exactly where its condition holds and its watched value has changed.**
 
-- Proved: a step is a hit exactly when it begins a line with a breakpoint whose condition is blank,
-  or is true just then in the running call, and whose second box is blank or has changed
-  (debugger/breakpoints.stet). It has changed if it comes to a number, `true` or `false` there, and
-  came to another the last time that it came to any as that line began, in whichever call
-  (debugger/watches.stet). What each box comes to is defined once, with the arithmetic and the short
-  circuits of `and` and `or` (running/meaning.stet).
-- Proved: a value that has been the same at every visit so far never stops the run, and breakpoints
-  that watch nothing go by their conditions alone.
-- Proved: for any expression that could be a condition, the running program gets the value that a
-  condition would, and stops where one can't be checked, unless the run is cut off
-  (running/expressions.stet).
-- Only tested: reading either box's text, the counts of hits and visits, the complaints, and that
-  breakpoints saved before there was a second box open with it blank. On random programs, the stops,
-  the counts and a watch's skipped visits are compared with a plain debugger's (model/stopping.tests).
+- Proved: it's hit exactly when its line begins and both boxes allow it. A blank box always does. A
+  condition must be true just then, in the running call. A watched value must differ from the last
+  one that was seen on that line, in whichever call. A whole list, or a value that can't be worked
+  out, doesn't count as seen (debugger/breakpoints.stet, debugger/watches.stet).
+- Proved: a watched value that has been the same at every visit so far never stops the run, and
+  breakpoints that watch nothing go by their conditions alone.
+- Proved: an expression means the same in a box as in the program. If it makes no list and calls
+  only `len`, both get the same value or both fail, unless the run is cut off
+  (running/expressions.stet, running/meaning.stet).
+- Only tested: the counts of hits and visits, the complaints, and that breakpoints saved before
+  there was a second box open with it blank. On random programs, the stops, the counts and a watch's
+  skipped visits are compared with a plain debugger's (model/stopping.tests).
 
-**Stepping into, over and out land where they should, in both directions.** All of these are proved,
-and a hit or an end of the run cuts any of them short (debugger/travel.stet, debugger/landing.stet).
+**Stepping into, over and out land where they should, in both directions.** All six are proved. A
+hit or an end of the run cuts any of them short (debugger/travel.stet, debugger/landing.stet).
 
 | | Forward | Backward |
 |-|-|-|
@@ -126,88 +140,73 @@ and a hit or an end of the run cuts any of them short (debugger/travel.stet, deb
 | Out | The calling line, just after this very call returns | The step that made this call |
 
 **A value's origin is the latest write to that particular variable or list slot, even when recursive
-calls share a name.** A program's only memory is a ledger of writes, in which a variable is known by
-its call and its name. Reading a value is the same lookup as finding its origin.
+calls share a name.**
 
-- Proved: that lookup gives the latest write to that very cell before the moment asked about, and
-  gives none only if there was none. A write in another call, or a later write, never changes the
-  answer (history/ledger.stet).
-- Proved: the steps' moments are in order, and a write's step is the one during which it was made.
-  So the position that a click is sent to is the latest earlier step that wrote to that cell. A new
-  call begins with no variables (history/recording.stet).
-- Proved: the stack that's handed to the page has the running call and each of its callers, with
-  every variable that has a value, and a list has each of its slots up to the number asked for. Each
-  has that lookup's answer as its origin, and the step's last write to it as its arrow
-  (debugger/inspection.stet). The slot that a push is about to add is only tested.
-- Proved: the inputs that are handed to the page to light up, and the values that chose their slots,
-  are exactly those that the interpreter noted for the write (debugger/explanation.stet).
-- Only tested: that the interpreter runs the right lines and calls, writes to the right cells and
-  notes the right inputs, and that the right lists are shown. Random programs that use all of Pebble
-  are compared with a plain interpreter (model/), which shares only the parser. That covers each
-  write's step, cell, value, inputs and the values that chose its slots, and each step's frames,
-  lists and origins. With no model, the same programs check the parser, that each working comes to
-  its value, and that a chain ends only at a value that's written in its line.
-- Only tested, by examples: what an input is called, a crash's clues, where a printed value leads,
-  and which call a name in the listing belongs to.
+- Proved: the origin of a variable or a slot is the latest earlier write to it, and there's none only
+  if it hadn't been written. A later write, or one to another call's variable, never changes that
+  (history/ledger.stet). Following it goes to the step that made the write. A new call begins with no
+  variables (history/recording.stet).
+- Proved: the stack has the running call and all its callers, with every variable that has a value.
+  A list has all its slots, up to the number asked for. Each has that origin, and its arrow shows
+  the last value that this step writes to it (debugger/inspection.stet).
+- Proved: the values to light up are exactly those that the interpreter noted as feeding the write,
+  or as choosing its slots (debugger/explanation.stet).
+- Only tested, on random programs: that each working comes to its value, and that a chain ends only
+  at a value that's written in its line.
+- Only tested, by examples: where a printed value leads, which call a name in the program belongs
+  to, what an input is called, a crash's clues, and the slot that a push is about to add.
 
 **A step's reason is the latest earlier test in that very call that decides its line, or else the
 step that made the call, even when recursive calls run the same lines.**
 
-- Proved: given the flowchart of which line can follow which, a test is found to decide a line exactly
-  when one outcome leaves no way for the call to end without that line, and the other leaves one
-  (language/flowchart.stet).
-- Proved, for any recording and flowchart: the reason that's handed to the page is just that test, or
-  else the call, or none in the main program. It's always at an earlier step (debugger/reasons.stet).
-- Proved: a followed call or line of output lands on the step that made or printed it, and explains
+- Proved: a test is found to decide a line exactly when, by the flowchart, just one of its outcomes
+  is bound to lead there before the call ends (language/flowchart.stet).
+- Proved: the reason is the latest such test, or else the call, or none in the main program. It's
+  always at an earlier step (debugger/reasons.stet).
+- Proved: following a call or a line of output goes to the step that made or printed it, and explains
   just its own arguments or values (debugger/leads.stet).
-- Only tested: drawing the flowchart from the program. Random programs are compared, at every line and
-  step, with a model that reads the program's tree and has no flowchart (model/deciding.tests). They
-  also check that no test that came out away from a line is its reason.
+- Only tested: that a test that came out away from a line is never given as its reason.
 
 **Of the lines that can be dimmed, exactly those that never began are, and "Why not?" only leads to a
 test that came out away from the line.**
 
-- Proved: of the lines that the parser says can run, the dimmed ones are exactly those that no step
-  began, apart from a function's `end` (debugger/why_not.stet).
-- Proved, for any recording and flowchart: "Why not?" is given the last test that decides the line,
-  directly or through dimmed lines, exactly when that came out away. It's never given one whose
-  outcome was bound to lead to the line, and never says of a function that was called that it wasn't.
-- Only tested, against the same model: which lines can be dimmed, which of the three sentences is
-  said, and that a program that finished is never said to have stopped.
+- Proved: a line that can run is dimmed exactly when no step began it. A function's `end` never is
+  (debugger/why_not.stet).
+- Proved: "Why not?" looks at the last test that decides the line, directly or through dimmed lines,
+  and follows it exactly when it came out away. It never follows one that was bound to lead to the
+  line, and never says that a function wasn't called when it was.
+- Only tested: which lines can run, which sentence is shown when there's no test to follow, and that
+  a program that finished is never said to have stopped.
 
 **Two rows of the trail are joined exactly when the lower fed the upper, was used to look it up, or
 is its step's reason.**
 
-- Proved, of the inputs and lookups that the interpreter noted, and of the reasons above: the chains
-  that are handed to the page have every row once, in order, and join just those rows
-  (debugger/trail.stet).
+- Proved: the trail has every row once, in order, and joins just those (debugger/trail.stet).
 - Proved: following something new adds its row, and drops only the rows below the current one, however
-  long the trail is. Following something that has a row changes none.
-- Only tested: that the current row, its working and its reason are in sight, in three sizes of
-  window.
+  long the trail is. Following something that already has a row changes none.
+- Only tested: that the current row, its working and its reason are in sight, in windows of
+  1280 × 800, 960 × 640 and 360 × 700. A shorter window can cut off the working.
 
 **Every existing list that This step shows by number is drawn, and each slot leads to its latest
 write.**
 
-- Proved: given the values that a step shows, each existing list among them is handed to the page,
+- Proved: given the values that a step shows, each existing list among them is picked to be drawn,
   however many others there are (debugger/drawn_lists.stet). Its slots' origins are proved as above.
-- Only tested: which values those are, by reading the screen at each step. Also, against the plain
-  interpreter, that inner lists are drawn, that none is drawn twice, and which have no names.
+- Only tested: finding those values, that inner lists and those that a variable reaches are drawn,
+  that none is drawn twice, and which have no names.
 
 **Every program that you've changed can be reached from Programs.**
 
-- Proved: of the programs that are saved under a link's address, the menu is handed exactly those
-  whose text or draft differs from what that link opens (cases/shared_work.stet).
+- Proved: of the shared programs that are saved, the menu is given exactly those whose text or draft
+  differs from what their link opens (cases/shared_work.stet).
 - Only tested: which addresses are links and what they open, that all other work is saved under a case
   or "Your own program", the entries' names and order, and that each opens its program.
 
-**No run makes more than 250,000 writes.** That's proved (running/statements.stet). The limits on
-steps and calls are only tested, as are the cut-offs' messages, and that ordinary recursion gets its
-200 calls and ordinary arithmetic its 20,000 steps.
+**No run makes more than 250,000 writes.**
 
-The parser, saving, sharing, moving breakpoints, what each button and click passes to the proved
-code, and all that the page draws are only tested. No proof rules out a panic, so indexes are
-checked as the page runs.
+- Proved, of any program (running/statements.stet).
+- Only tested: the limits on steps and calls, the cut-offs' messages, and that ordinary recursion gets
+  its 200 calls and ordinary arithmetic its 20,000 steps.
 
 ## The code
 
