@@ -172,3 +172,30 @@ test "the boxes are side by side, and a complaint comes into sight, even on a ph
   expect is_within(tab, "#breakpoint-9:has(.complaint)", [".breakpoints", "main"])
   for part in ["html", "main", ".breakpoints"] { expect not tab.overflows_horizontally(css(part)) }
 }
+
+test "a breakpoint stays in its function when two that are alike are swapped" {
+  set_time_limit(120s)
+  fact = "def fact(n); if n == 0; return 1; end; return n * fact(n - 1); end"
+  power = "def power(b, n); if n == 0; return 1; end; return b * power(b, n - 1); end"
+  main = "print(fact(3)); print(power(2, 5))"
+  tab = open_watching("{fact}; {power}; {main}", 2, "n")
+  run_program(tab, "{power}; {fact}; {main}")
+  expect shown(tab, ".gutter[aria-pressed=true]") == "8" and tab.value(watch_box(8)) == "n"
+  expect stops_of(tab, "Run back") == "8 6 4" and stops_of(tab, "Run") == "4 6 8"
+}
+
+test "a breakpoint stays on a function's end when its body is put in an if" {
+  set_time_limit(120s)
+  tab = open_watching("def show(n); print(n); end; show(1); show(2)", 3, "n")
+  run_program(tab, "def show(n); if n > 0; print(n); end; end; show(1); show(2)")
+  expect shown(tab, ".gutter[aria-pressed=true]") == "5" and tab.value(watch_box(5)) == "n"
+  expect stops_of(tab, "Run back") == "9" and stops_of(tab, "Run") == "9"
+}
+
+test "a breakpoint stays on its line when an identical one above it is mended" {
+  set_time_limit(120s)
+  tab = open_watching("a = 0; b = 0; a = a + 1; a = a + 1; print(a, b)", 4, "")
+  run_program(tab, "a = 0; b = 0; b = b + 1; a = a + 1; print(a, b)")
+  expect shown(tab, ".gutter[aria-pressed=true]") == "4"
+  expect stops_of(tab, "Run back") == "4" and stops_of(tab, "Run") == "4"
+}
