@@ -78,9 +78,12 @@ only been tried in Chromium.
   which limit was met, and that the program may never end or may just be too big for this page. For
   nested code, it also gives the number of calls reached, and says that a call on a line of its own,
   inside fewer blocks, takes less room.
-- A program opens at the end of its run, where a wrong answer shows. After an edit, breakpoints move
-  with their lines, which are known by their text. A line that's both moved and changed may lose its
-  breakpoint.
+- A program opens at the end of its run, where a wrong answer shows.
+- After an edit, in the main program and in each function whose name remains, the lines above its
+  first change and below its last keep their breakpoints, if they can still hold one, and no
+  breakpoint moves out of it. Indentation isn't a change, and nor is a blank line or one with only a
+  comment. Where lines repeat, one that could count as either above or below counts as above.
+- Any other breakpoint is placed by a guess from its line's text, and a guess can still be wrong.
 - A shared link leaves breakpoints out. It has a checksum, so a damaged one is refused. A link that
   begins `#shared-` has none, and opens if what it holds can be parsed.
 - After "Your own program", Programs lists each shared program for as long as its text or draft

@@ -89,3 +89,23 @@ test "breakpoints follow their lines into any order" (ranks: [u8; 8]) {
   order = List.filled_by(ranks.size, index => index).sorted_by(index => ranks[index])
   expect_breakpoints_to_follow(ranks.size, order.map(index => changed(:kept, "old{index}")))
 }
+
+// Where a breakpoint ends up. A semicolon stands for a new line.
+fn new_line(before: Str, line: Int, after: Str) -> Int? {
+  var document = Document { source: before.replace("; ", "\n"), breakpoints: [Breakpoint { line }] }
+  document.rewrite(after.replace("; ", "\n"))
+  document.breakpoints.first()?.line
+}
+
+test "a breakpoint follows its line out of a function only if that name has gone" {
+  before = "def f(); x = 1; print(x); end; f()"
+  expect new_line(before, 3, "y = 0; def g(); x = 1; print(x); end; g()") == 4
+  expect new_line(before, 3, "x = 1; print(x)") == 2
+  expect new_line(before, 3, "def f(); x = 1; end; f(); print(x)") is none
+  expect new_line("x = 1; print(x)", 2, "def f(); x = 1; print(x); end") is none
+}
+
+test "a deleted function's breakpoint doesn't go to the same line of one that remains" {
+  (f, g) = ("def f(); print(1); end", "def g(); print(1); end")
+  expect new_line("{f}; {g}", 2, g) is none and new_line("{f}; {g}", 5, f) is none
+}
