@@ -3,8 +3,18 @@ import json { Json }
 import ./breakpoints { Breakpoint }
 import ./line_moves { lines_of, moved_lines }
 
-// `draft` is an edit that hasn't been run yet.
-pub data Document { source: Text, draft: Text? = none, breakpoints: List<Breakpoint> = [] }
+// A breakpoint that an edit removed, or may have put on other code. `was` and its line's `text` are
+// from before the edit.
+pub data Upset { was: Breakpoint, text: Text, new_line: Int? }
+pub Upset is Json
+
+// `draft` is an edit that hasn't been run yet, and `notice` is about the last one that was.
+pub data Document {
+  source: Text,
+  draft: Text? = none,
+  breakpoints: List<Breakpoint> = [],
+  notice: List<Upset> = [],
+}
 pub Document is Json
 
 pub fn Document.toggle_breakpoint(edit self, line: Int) {
@@ -30,6 +40,17 @@ pub fn Document.set_watch(edit self, line: Int, watch: Str) {
 
 // Each breakpoint moves with its line, and goes if that's deleted or can no longer run.
 pub fn Document.rewrite(edit self, source: Str) {
+  // The notice names each breakpoint, unless it's still there with its line's number or text.
+  claim every was in old @breakpoints {
+    @notice.any(upset => upset.was == was) or any now in @breakpoints {
+      (now.condition, now.watch) == (was.condition, was.watch)
+        and (now.line == was.line or text_at(source, now.line) == text_at(old @source, was.line))
+    }
+  }
+
+  // As many are said to be removed as have gone, so one can't pass for another that's like it.
+  claim @notice.count(upset => upset.new_line is none) == old @breakpoints.size - @breakpoints.size
+
   before = lines_of(@source)
   moves = moved_lines(before, lines_of(source))
   var kept = List<Breakpoint>()
@@ -43,3 +64,5 @@ pub fn Document.rewrite(edit self, source: Str) {
 
   self = Document { source, breakpoints: kept.sorted_by(breakpoint => breakpoint.line) }
 }
+
+spec fn text_at(source: Str, line: Int) -> Str? { source.lines().get(line - 1)?.trim() }

@@ -2,7 +2,7 @@
 // rule. It knows which part each line is in because it wrote them, and not from the parser.
 import random { Rng }
 import ../debugger/breakpoints { Breakpoint }
-import ../debugger/document { Document }
+import ../debugger/document { Document, Upset }
 import ../language/parser { parse }
 
 // A function, or a stretch of the main program, whose name is empty.
@@ -159,4 +159,20 @@ test "an edit leaves breakpoints only where they can stop, and doubles none" (se
   runnable = parse(edited.document.source).runnable_lines
   expect lines.all(line => runnable.has(line)) and Set.of(lines).size == lines.size
   expect edited.before.filter_map(row => edited.new_line(row)).sorted() == lines
+}
+
+test "the notice names just the breakpoints that went, or changed both number and text" (
+  seed: Int,
+) {
+  edited = random_edit(seed)
+  var expected = List<Upset>()
+  for was in edited.had {
+    row = edited.before[was.line - 1]
+    new_line = edited.new_line(row)
+    is_as_before =
+      new_line is some(line) and (line == row.number or edited.after[line - 1].text == row.text)
+    if not is_as_before { expected.push(Upset { was, text: row.text, new_line }) }
+  }
+
+  expect edited.document.notice == expected
 }
