@@ -84,6 +84,11 @@ only been tried in Chromium.
   breakpoint moves out of it. Indentation isn't a change, and nor is a blank line or one with only a
   comment. Where lines repeat, one that could count as either above or below counts as above.
 - Any other breakpoint is placed by a guess from its line's text, and a guess can still be wrong.
+  A notice names each one that was removed, or whose line's number and text both differ from before.
+  So a wrong guess that keeps the number or the text isn't named.
+- That notice is saved with its program, so it outlasts a reload and shows in each of its tabs. It
+  goes when it's dismissed, another edit is run, or one of those tabs turns to another program.
+  "Restore the original" is an edit too.
 - A shared link leaves breakpoints out. It has a checksum, so a damaged one is refused. A link that
   begins `#shared-` has none, and opens if what it holds can be parsed.
 - After "Your own program", Programs lists each shared program for as long as its text or draft

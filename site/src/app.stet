@@ -4,6 +4,7 @@ import widgets/toasts
 import widgets/tooltips
 import ./state/session
 import ./state/workspace
+import ./views/breakpoint_notice { BreakpointNotice }
 import ./views/case_file { CaseFile }
 import ./views/editor { Editor }
 import ./views/layout { Debugger }
@@ -22,6 +23,7 @@ fn press(key: KeyEvent) {
 view Page() {
   <div class="app" on.keydown={press(event)}>
     <TopBar/>
+    <BreakpointNotice/>
     <main>
       <CaseFile/>
       if workspace.is_editing { <Editor key={workspace.case.id}/> } else { <Debugger/> }

@@ -53,16 +53,20 @@ pub fn Document.rewrite(edit self, source: Str) {
 
   before = lines_of(@source)
   moves = moved_lines(before, lines_of(source))
-  var kept = List<Breakpoint>()
-  for breakpoint in @breakpoints {
-    if before.get(breakpoint.line - 1) is some(from)
-        and moves.get(from) is some(to)
-        and to.can_run {
-      kept.push(Breakpoint { ..breakpoint, line: to.number })
+  var kept = List<Breakpoint>(), notice = List<Upset>()
+  for was in @breakpoints {
+    line = before.get(was.line - 1)
+    if line is some(from) and moves.get(from) is some(to) and to.can_run {
+      kept.push(Breakpoint { ..was, line: to.number })
+      if to.number != from.number and to.text != from.text {
+        notice.push(Upset { was, text: from.text, new_line: to.number })
+      }
+    } else {
+      notice.push(Upset { was, text: line?.text else "", new_line: none })
     }
   }
 
-  self = Document { source, breakpoints: kept.sorted_by(breakpoint => breakpoint.line) }
+  self = Document { source, breakpoints: kept.sorted_by(breakpoint => breakpoint.line), notice }
 }
 
 spec fn text_at(source: Str, line: Int) -> Str? { source.lines().get(line - 1)?.trim() }

@@ -26,6 +26,7 @@ pub live source = @document.source
 pub live draft = @document.draft
 pub live latest_text = @draft else @source
 pub live breakpoints = @document.breakpoints
+pub live notice = @document.notice
 pub live program = parse(@source) catch _ { Program {} }
 pub live recording = record(@program)
 pub live chart = Flowchart(@program)
@@ -69,4 +70,19 @@ pub fn discard_draft() {
 pub fn finish_editing(text: Str) {
   change(it => it.rewrite(text))
   @editing = none
+}
+
+pub fn dismiss_notice() { change(it => it.notice = []) }
+
+// The address of the program that was opened last.
+var opened: Text? = none
+
+task drop_notice_on_leaving {
+  restart on @case.id
+
+  if @opened is some(left) and @shelf.value.documents.get(left)?.notice.is_empty() == false {
+    @shelf.change(saved => if edit saved.documents.get(left) is some(it) { it.notice = [] })
+  }
+
+  @opened = @case.id
 }

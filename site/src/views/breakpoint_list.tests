@@ -1,6 +1,7 @@
 import test_tabs { BrowserTab, css, open_blank_tab, open_tab, wait }
 import ../app { lines_after, open_program, shown }
 import ../debugger/watches { best_so_far }
+import ./breakpoint_notice { notices }
 import ./editor { run_program }
 import ./layout { is_within }
 
@@ -182,6 +183,7 @@ test "a breakpoint stays in its function when two that are alike are swapped" {
   run_program(tab, "{power}; {fact}; {main}")
   expect shown(tab, ".gutter[aria-pressed=true]") == "8" and tab.value(watch_box(8)) == "n"
   expect stops_of(tab, "Run back") == "8 6 4" and stops_of(tab, "Run") == "4 6 8"
+  expect notices(tab).is_empty()
 }
 
 test "a breakpoint stays on a function's end when its body is put in an if" {
@@ -190,6 +192,7 @@ test "a breakpoint stays on a function's end when its body is put in an if" {
   run_program(tab, "def show(n); if n > 0; print(n); end; end; show(1); show(2)")
   expect shown(tab, ".gutter[aria-pressed=true]") == "5" and tab.value(watch_box(5)) == "n"
   expect stops_of(tab, "Run back") == "9" and stops_of(tab, "Run") == "9"
+  expect notices(tab).is_empty()
 }
 
 test "a breakpoint stays on its line when an identical one above it is mended" {
@@ -198,4 +201,5 @@ test "a breakpoint stays on its line when an identical one above it is mended" {
   run_program(tab, "a = 0; b = 0; b = b + 1; a = a + 1; print(a, b)")
   expect shown(tab, ".gutter[aria-pressed=true]") == "4"
   expect stops_of(tab, "Run back") == "4" and stops_of(tab, "Run") == "4"
+  expect notices(tab).is_empty()
 }
