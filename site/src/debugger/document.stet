@@ -1,7 +1,7 @@
 // A program with its breakpoints, as it's kept between visits.
 import json { Json }
 import ./breakpoints { Breakpoint }
-import ./line_moves { lines_of, moved_lines }
+import ./line_moves { Line, lines_of, moved_lines }
 
 // A breakpoint that an edit removed, or may have put on other code. `was` and its line's `text` are
 // from before the edit.
@@ -15,6 +15,7 @@ pub data Document {
   breakpoints: List<Breakpoint> = [],
   notice: List<Upset> = [],
 }
+
 pub Document is Json
 
 pub fn Document.toggle_breakpoint(edit self, line: Int) {
@@ -40,12 +41,17 @@ pub fn Document.set_watch(edit self, line: Int, watch: Str) {
 
 // Each breakpoint moves with its line, and goes if that's deleted or can no longer run.
 pub fn Document.rewrite(edit self, source: Str) {
+  // The breakpoints are just those whose lines became lines that can run, each with both its boxes.
+  spec old_lines = lines_of(old @source)
+  spec line_moves = moved_lines(old_lines, lines_of(source))
+  claim every now: Breakpoint {
+    @breakpoints.has(now)
+      == any was in old @breakpoints { becomes(was, now, old_lines, line_moves) }
+  }
+
   // The notice names each breakpoint, unless it's still there with its line's number or text.
   claim every was in old @breakpoints {
-    @notice.any(upset => upset.was == was) or any now in @breakpoints {
-      (now.condition, now.watch) == (was.condition, was.watch)
-        and (now.line == was.line or text_at(source, now.line) == text_at(old @source, was.line))
-    }
+    is_accounted_for(was, old @source, source, @breakpoints, @notice)
   }
 
   // As many are said to be removed as have gone, so one can't pass for another that's like it.
@@ -54,7 +60,15 @@ pub fn Document.rewrite(edit self, source: Str) {
   before = lines_of(@source)
   moves = moved_lines(before, lines_of(source))
   var kept = List<Breakpoint>(), notice = List<Upset>()
-  for was in @breakpoints {
+  for index, was in @breakpoints {
+    invariant every now: Breakpoint {
+      kept.has(now) == any done in @breakpoints[..index] { becomes(done, now, before, moves) }
+    }
+
+    invariant every done in @breakpoints[..index] {
+      is_accounted_for(done, @source, source, kept, notice)
+    }
+
     line = before.get(was.line - 1)
     if line is some(from) and moves.get(from) is some(to) and to.can_run {
       kept.push(Breakpoint { ..was, line: to.number })
@@ -67,6 +81,26 @@ pub fn Document.rewrite(edit self, source: Str) {
   }
 
   self = Document { source, breakpoints: kept.sorted_by(breakpoint => breakpoint.line), notice }
+}
+
+spec fn becomes(was: Breakpoint, now: Breakpoint, before: [Line], moves: Map<Line, Line>) -> Bool {
+  before.get(was.line - 1) is some(from)
+    and moves.get(from) is some(to)
+    and to.can_run
+    and (now.line, now.condition, now.watch) == (to.number, was.condition, was.watch)
+}
+
+spec fn is_accounted_for(
+  was: Breakpoint,
+  before: Str,
+  after: Str,
+  kept: [Breakpoint],
+  notice: [Upset],
+) -> Bool {
+  notice.any(upset => upset.was == was) or any now in kept {
+    (now.condition, now.watch) == (was.condition, was.watch)
+      and (now.line == was.line or text_at(after, now.line) == text_at(before, was.line))
+  }
 }
 
 spec fn text_at(source: Str, line: Int) -> Str? { source.lines().get(line - 1)?.trim() }

@@ -8,6 +8,10 @@ import ../language/syntax { Program }
 pub data Line { number: Int, text: Text, can_run: Bool, function: Text? }
 
 pub fn lines_of(source: Str) -> List<Line> {
+  claim result.size == source.lines().size and every index, line in result {
+    line.number == index + 1 and line.text == source.lines()[index].trim()
+  }
+
   program = parse(source) catch _ { Program {} }
   var lines = List<Line>()
   for index, text in source.lines() {
@@ -25,41 +29,172 @@ pub fn lines_of(source: Str) -> List<Line> {
 
 // Maps each old line to the new one that it became, if there's one.
 pub fn moved_lines(before: [Line], after: [Line]) -> Map<Line, Line> {
+  claim are_between(result, before, after)
+
+  // No line leaves the main program, or a function whose name remains.
+  claim every from, to in result {
+    if from.function is none or after.any(line => line.function == from.function) {
+      to.function == from.function
+    }
+  }
+
+  // In each part, the lines above its first change and below its last keep their places.
+  claim every part: Text? { part_keeps_ends(result, part, before, after) }
+
   var parts = Set.of(after.map(line => line.function)), moves = Map<Line, Line>()
   parts.add(none)
   for part in parts {
-    for from, to in moved_within(lines_in(part, before), lines_in(part, after)) { moves[from] = to }
-  }
-
-  // A function that has gone may have been renamed, or its lines may have been put anywhere. They
-  // can take a line from one that only resembles it, as when a body is pasted over its call.
-  sources = Map.of(moves.keys(), from => (moves[from], from))
-  for from, to in guessed_moves(before, after) {
-    if parts.has(from.function) { continue }
-    if sources.get(to) is some(rival) {
-      if rival.text == to.text { continue }
-      _ = moves.swap_remove(rival)
+    invariant are_between(moves, before, after)
+    invariant every from, to in moves { to.function == from.function }
+    invariant every done in parts {
+      if not _rest.has(done) { part_keeps_ends(moves, done, before, after) }
     }
 
-    moves[from] = to
+    spec earlier = moves
+    within = moved_within(lines_in(part, before), lines_in(part, after))
+    prove every from, _ in within { from.function == part }
+    add_moves(edit moves, within)
+    prove every from, to in earlier {
+      if from.function != part { moves.get(from) == to }
+    }
+
+    proof still_keeps_ends(within, moves, part, before, after)
+    prove every other: Text? {
+      if other != part and part_keeps_ends(earlier, other, before, after) {
+        part_keeps_ends(moves, other, before, after)
+      }
+    } by {
+      still_keeps_ends(earlier, moves, other, before, after)
+    }
+  }
+
+  // A function that has gone may have been renamed, or its lines may have been put anywhere.
+  var strays = guessed_moves(before, after)
+  strays.retain((from, _) => not parts.has(from.function))
+  spec earlier = moves
+  add_strays(edit moves, strays)
+  prove every part: Text? { part_keeps_ends(moves, part, before, after) } by {
+    still_keeps_ends(earlier, moves, part, before, after)
   }
 
   moves
 }
 
-fn lines_in(part: Text?, lines: [Line]) -> List<Line> { lines.filter(line => line.function == part) }
+fn add_moves(edit moves: Map<Line, Line>, more: Map<Line, Line>) {
+  claim every from: Line {
+    moves.get(from) == if more.has(from) { more.get(from) } else { (old moves).get(from) }
+  }
+
+  for from, to in more { moves[from] = to }
+}
+
+// A stray can take a line from one that only resembles it, as when a body is pasted over its call.
+fn add_strays(edit moves: Map<Line, Line>, take strays: Map<Line, Line>) {
+  claim every from, to in moves { (old moves).get(from) == to or (old strays).get(from) == to }
+  claim every from, to in old moves {
+    if from.text == to.text and not (old strays).has(from) { moves.get(from) == to }
+  }
+
+  var settled = Set<Line>()
+  for from, to in moves {
+    if from.text == to.text { settled.add(to) }
+  }
+
+  strays.retain((_, to) => not settled.has(to))
+  wanted = Set.of(strays.values())
+  moves.retain((from, to) => from.text == to.text or not wanted.has(to))
+  add_moves(edit moves, strays)
+}
+
+spec fn are_between(moves: Map<Line, Line>, before: [Line], after: [Line]) -> Bool {
+  every from, to in moves { before.has(from) and after.has(to) }
+}
+
+spec fn part_keeps_ends(
+  moves: Map<Line, Line>,
+  part: Text?,
+  before: [Line],
+  after: [Line],
+) -> Bool {
+  if are_in_order(before) {
+    keeps_ends(moves, lines_in(part, before), lines_in(part, after))
+  }
+}
+
+proof fn still_keeps_ends(
+  earlier: Map<Line, Line>,
+  later: Map<Line, Line>,
+  part: Text?,
+  before: [Line],
+  after: [Line],
+) {
+  spec is_kept = every from, to in earlier {
+    if from.function == part and from.text == to.text { later.get(from) == to }
+  }
+
+  claim if is_kept and part_keeps_ends(earlier, part, before, after) {
+    part_keeps_ends(later, part, before, after)
+  }
+
+  claim if not after.any(line => line.function == part) {
+    part_keeps_ends(later, part, before, after)
+  }
+}
+
+spec fn are_in_order(lines: [Line]) -> Bool {
+  every later in 0..lines.size {
+    every earlier in 0..later { lines[earlier].number < lines[later].number }
+  }
+}
+
+// Whether each line above the first change, and each below the last, goes to the one that's as far
+// from that end.
+spec fn keeps_ends(moves: Map<Line, Line>, before: [Line], after: [Line]) -> Bool {
+  shorter = min(before.size, after.size)
+  (every index in 0..shorter {
+    if is_above_changes(before, after, index) { moves.get(before[index]) == after[index] }
+  })
+    and every back in 1..=shorter {
+      if is_below_changes(before, after, back)
+          and not is_above_changes(before, after, shorter - back) {
+        moves.get(before[before.size - back]) == after[after.size - back]
+      }
+    }
+}
+
+spec fn is_above_changes(before: [Line], after: [Line], index: Int) -> Bool {
+  every other in 0..=index { before[other].text == after[other].text }
+}
+
+// `back` is 1 for the last line.
+spec fn is_below_changes(before: [Line], after: [Line], back: Int) -> Bool {
+  every other in 1..=back {
+    before[before.size - other].text == after[after.size - other].text
+  }
+}
+
+fn lines_in(part: Text?, lines: [Line]) -> List<Line> {
+  claim if are_in_order(lines) { are_in_order(result) }
+
+  lines.filter(line => line.function == part)
+}
 
 // The same for the lines of one part. Each round pairs up some that the earlier ones left.
 fn moved_within(before: [Line], after: [Line]) -> Map<Line, Line> {
+  claim are_between(result, before, after)
+  claim if are_in_order(before) { keeps_ends(result, before, after) }
+
   var moves = unchanged_ends(before, after)
+  spec ends = moves
 
   // Blank lines and comments come and go with the functions that they stand between, which mustn't
   // count as changing the main program.
   (old_code, new_code) = unpaired(before.filter(has_code), after.filter(has_code), moves)
-  for from, to in unchanged_ends(old_code, new_code) { moves[from] = to }
+  add_moves(edit moves, unchanged_ends(old_code, new_code))
 
   (old_rest, new_rest) = unpaired(before, after, moves)
-  for from, to in guessed_moves(old_rest, new_rest) { moves[from] = to }
+  add_moves(edit moves, guessed_moves(old_rest, new_rest))
+  prove every from, to in ends { moves.get(from) == to }
   moves
 }
 
@@ -72,13 +207,31 @@ fn unpaired(before: [Line], after: [Line], moves: Map<Line, Line>) -> (List<Line
 
 // Pairs up the lines above the first change, and then those below the last.
 fn unchanged_ends(before: [Line], after: [Line]) -> Map<Line, Line> {
+  claim are_between(result, before, after)
+  claim if are_in_order(before) { keeps_ends(result, before, after) }
+
   var moves = Map<Line, Line>(), top = 0, old_end = before.size, new_end = after.size
   while top < min(old_end, new_end) and before[top].text == after[top].text {
+    invariant 0 <= top <= min(old_end, new_end) and are_between(moves, before, after)
+    invariant is_above_changes(before, after, top - 1)
+    invariant if are_in_order(before) {
+      every index in 0..top { moves.get(before[index]) == after[index] }
+    }
+
     moves[before[top]] = after[top]
     top += 1
   }
 
   while top < min(old_end, new_end) and before[old_end - 1].text == after[new_end - 1].text {
+    invariant top <= old_end <= before.size and top <= new_end
+    invariant before.size - old_end == after.size - new_end and are_between(moves, before, after)
+    invariant if are_in_order(before) {
+      (every index in 0..top { moves.get(before[index]) == after[index] })
+        and every index in old_end..before.size {
+          moves.get(before[index]) == after[index - old_end + new_end]
+        }
+    }
+
     old_end -= 1
     new_end -= 1
     moves[before[old_end]] = after[new_end]
@@ -92,8 +245,16 @@ data Replacement { removed: List<Line> = [], added: List<Line> = [] }
 
 // This goes by the lines' text alone, so it can be wrong.
 fn guessed_moves(before: [Line], after: [Line]) -> Map<Line, Line> {
+  claim are_between(result, before, after)
+
   var moves = Map<Line, Line>(), replacements: List<Replacement> = [Replacement {}]
   for change in diff.items(before.map(line => line.text), after.map(line => line.text)) {
+    invariant are_between(moves, before, after)
+    invariant every replacement in replacements {
+      replacement.removed.all(line => before.has(line))
+        and replacement.added.all(line => after.has(line))
+    }
+
     last = replacements.size - 1
     match change {
       :removed(from) => if before[from].can_run { replacements[last].removed.push(before[from]) }
@@ -108,15 +269,21 @@ fn guessed_moves(before: [Line], after: [Line]) -> Map<Line, Line> {
   // A line that turns up unchanged in another place was cut and pasted.
   var unclaimed = replacements.flat_map(replacement => replacement.added)
   for line in replacements.flat_map(replacement => replacement.removed) {
+    invariant are_between(moves, before, after) and unclaimed.all(other => after.has(other))
+
     index = unclaimed.find_where(other => other.text == line.text) else continue
     moves[line] = unclaimed.remove(index)
   }
 
   // Any other was edited into whichever line in its place is most like it.
   for replacement in replacements {
+    invariant are_between(moves, before, after)
+
     removed = replacement.removed.filter(line => not moves.has(line))
     added = replacement.added.filter(line => unclaimed.has(line))
     for (from, to) in diff.pair_lines(removed, added, line => line.text.bytes) {
+      invariant are_between(moves, before, after)
+
       moves[removed[from]] = added[to]
     }
   }
