@@ -1,5 +1,5 @@
 import test_tabs { BrowserTab, css, open_tab }
-import ../app { current_line, shown }
+import ../app { current_line, open_program, shown }
 
 with test_tabs
 
@@ -57,4 +57,17 @@ test "a write to a slot shows what chose the slot, and each value names its line
   tab.visit("/#bill")
   tab.click("2: 200")
   expect shown(tab, ".readings button") == "basketlist1"
+}
+
+fn said_at(tab: BrowserTab, position: Int) -> List<Text> {
+  tab.type("Timeline", "{position}")
+  tab.texts(css("#workings > p"))
+}
+
+test "a step that calls a function with no arguments says so" {
+  set_time_limit(120s)
+  line = each("x = seven()", "print(seven())", "x = seven() + 1")
+  tab = open_program("def seven(); return 7; end; {line}; while true; break; end; print(x)")
+  expect said_at(tab, 1) == ["It calls seven()"]
+  expect said_at(tab, 5) == ["This line is about to run. It makes no new value."]
 }
