@@ -88,6 +88,16 @@ pub fn returned_call(recording: Recording, position: Int) -> Int? {
   if recording.steps[position].kind == :resume { recording.steps[position - 1].call } else { none }
 }
 
+// Whether "This step" may say that it makes no new value.
+pub fn makes_nothing(recording: Recording, position: Int) -> Bool {
+  require 0 <= position < recording.steps.size - 1
+  claim result
+    == (not recording.calls.any(call => call.calling_step == position)
+      and not recording.ledger.writes.any(write => write.step == position))
+
+  main_writes(recording, position).is_empty()
+}
+
 // The writes whose values "This step" shows.
 pub fn shown_writes(recording: Recording, position: Int, followed: Lead?) -> List<Int> {
   Explanation { writes, inputs, pickers } = explain(recording, position, followed)

@@ -1,5 +1,5 @@
 // Shows the working of the current step, with each value that feeds it ready to be followed.
-import ../debugger/explanation { distinct, returned_call }
+import ../debugger/explanation { distinct, makes_nothing, returned_call }
 import ../debugger/inspection { memory_at }
 import ../debugger/output { line_text }
 import ../history/writes { Reading, Write }
@@ -40,7 +40,7 @@ view Heading() {
   match session.followed {
     none => if returned_call(workspace.recording, session.position) is some(call) {
       <Returned call={call}/>
-    } else if session.explanation.writes.is_empty() {
+    } else if makes_nothing(workspace.recording, session.position) {
       <p class="lead">"This line is about to run. It makes no new value."</p>
     }
     some(:call(call)) => <p class="heading">
