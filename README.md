@@ -51,6 +51,9 @@ only been tried in Chromium.
   with its working and its reason. To leave room for that, long text in a row or a reason is clipped.
 - A followed call shows the workings of its arguments, and a followed line of output those of its
   values. Their inputs are what fed it.
+- This step says "It calls seven()" of any step that calls one of the program's functions with no
+  arguments, after whatever else that step does. `print` and `len` don't count as calls there, and
+  nor does a call that a limit refused.
 - A test *decides* a line if, by the text alone, just one of its outcomes is bound to lead there later
   in the same call. A function's `end` is a line like any other, which a `return` skips.
 - Where a program stopped, the reason is that of the last step that it took. So a loop's test that

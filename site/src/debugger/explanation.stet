@@ -95,7 +95,19 @@ pub fn makes_nothing(recording: Recording, position: Int) -> Bool {
     == (not recording.calls.any(call => call.calling_step == position)
       and not recording.ledger.writes.any(write => write.step == position))
 
-  main_writes(recording, position).is_empty()
+  (first, end) = (memory_at(recording, position).moment, memory_after(recording, position).moment)
+  prove if first < end { recording.ledger.writes[first].step == position }
+  first == end and call_made(recording, position) is none
+}
+
+// The call that a step makes, if its arguments' workings aren't there to show it.
+pub fn bare_call(recording: Recording, position: Int) -> Int? {
+  call = try call_made(recording, position)
+  if Lead.call(call).writes(recording).is_empty() { call } else { none }
+}
+
+fn call_made(recording: Recording, position: Int) -> Int? {
+  recording.calls.find_where(call => call.calling_step == position)
 }
 
 // The writes whose values "This step" shows.

@@ -1,5 +1,5 @@
 // Shows the working of the current step, with each value that feeds it ready to be followed.
-import ../debugger/explanation { distinct, makes_nothing, returned_call }
+import ../debugger/explanation { bare_call, distinct, makes_nothing, returned_call }
 import ../debugger/inspection { memory_at }
 import ../debugger/output { line_text }
 import ../history/writes { Reading, Write }
@@ -8,6 +8,8 @@ import ../state/workspace
 import ./chips { Chip, ValueText }
 import ./reason { RanBecause }
 import ./trail_list { TrailList }
+
+live call_without_workings = bare_call(workspace.recording, session.position)
 
 pub view StepPanel() {
   <section class="panel" id="step" aria-label="This step" tabindex="-1">
@@ -26,6 +28,9 @@ pub view StepPanel() {
         :line | :resume => {
           <Heading/>
           for write in session.explanation.writes { <Working id={write}/> }
+          if session.followed is none and @call_without_workings is some(made) {
+            <p class="lead">"It calls " <code>{workspace.recording.calls[made].title}</code></p>
+          }
           if session.followed is some(:call(_) | :output(_)) { <DeadEnd/> }
         }
       }
@@ -42,6 +47,8 @@ view Heading() {
       <Returned call={call}/>
     } else if makes_nothing(workspace.recording, session.position) {
       <p class="lead">"This line is about to run. It makes no new value."</p>
+    } else if session.explanation.writes.is_empty() and @call_without_workings is none {
+      <p class="lead">"This line is about to run."</p>
     }
     some(:call(call)) => <p class="heading">
       "It calls " <code>{workspace.recording.calls[call].title}</code>

@@ -71,3 +71,14 @@ test "a step that calls a function with no arguments says so" {
   expect said_at(tab, 1) == ["It calls seven()"]
   expect said_at(tab, 5) == ["This line is about to run. It makes no new value."]
 }
+
+test "such a call is given whatever else its step does, and a new list isn't denied" {
+  set_time_limit(120s)
+  tab = open_program(
+    "def f(); return 1; end; def g(n); end; xs = [4]; x = f() + f(); x = pop(xs) + f(); g(1); copy(xs)"
+  )
+  expect said_at(tab, 4) == ["Back from f() with 1", "It calls f()"]
+  expect said_at(tab, 7) == ["It calls f()"] and shown(tab, ".working h3") == "len(xs)becomes0"
+  expect said_at(tab, 10) == [] and shown(tab, ".working h3") == "Thenewcall'snstartsas1"
+  expect said_at(tab, 13) == ["This line is about to run."]
+}
