@@ -25,17 +25,8 @@ async function changes(page, selector, name, value, box) {
   return before !== after;
 }
 
-async function goToStep9OfTheBill(page) {
-  await page.visit("/#bill");
-  await page.run(() => {
-    const slider = document.querySelector("[aria-label=Timeline]");
-    slider.value = 9;
-    slider.dispatchEvent(new Event("input", { bubbles: true }));
-  });
-}
-
 async function checkTheBill(page) {
-  await goToStep9OfTheBill(page);
+  await page.type("[aria-label=Timeline]", "9");
   await page.forceColors(true);
   const line = ".listing > :nth-child(9)";
   expect(await changes(page, line, "aria-current", null), "Line 9 doesn't stand out.");
@@ -56,4 +47,59 @@ async function checkTheBill(page) {
   }
 }
 
-await withPage(checkTheBill);
+// These only add color to what's already said in words.
+const decorations = /^(token-.*|hue-.*|shade-.*|badge|note|small|primary|ghost|plain)$/;
+
+// Lists the classes and ARIA states on the page, once for each kind of element that has them.
+function findMarks() {
+  const marks = new Map();
+  for (const [index, element] of document.querySelectorAll("main *, footer *").entries()) {
+    element.dataset.index = index;
+    const classes = [...element.classList];
+    const kind = [element.localName, ...classes].join(".");
+    const selector = `[data-index='${index}']`;
+    for (const mark of classes) {
+      const without = classes.filter((other) => other !== mark).join(" ");
+      marks.set(`${mark}, on ${kind}`, { mark, selector, name: "class", without });
+    }
+
+    for (const name of ["aria-current", "aria-pressed"]) {
+      if ((element.getAttribute(name) ?? "false") === "false") continue;
+      marks.set(`${name}, on ${kind}`, { mark: name, selector, name, without: null });
+    }
+  }
+
+  return [...marks];
+}
+
+// Whatever makes a difference in ordinary colors has to make one in forced colors.
+async function checkEveryMark(page, seen) {
+  for (const [title, { mark, selector, name, without }] of await page.run(findMarks)) {
+    if (seen.has(title) || decorations.test(mark)) continue;
+    seen.add(title);
+    await page.forceColors(true);
+    if (await changes(page, selector, name, without)) continue;
+    await page.forceColors(false);
+    expect(!await changes(page, selector, name, without), `Only color shows ${title}.`);
+  }
+}
+
+await withPage(async (page) => {
+  await checkTheBill(page);
+
+  const seen = new Set();
+  await page.click("#gutter-9");
+  await checkEveryMark(page, seen);
+
+  // This has a followed value, and a trail.
+  await page.click(".formula .chip");
+  await checkEveryMark(page, seen);
+
+  // This has a dimmed line and a condition, and stops with a problem.
+  await page.click("[aria-label=Program] header button");
+  await page.type("textarea", "x = 0\nif x > 0\n  x = 1\nend\nprint(x)\nx = 1 / x");
+  await page.click(".editor .primary");
+  await page.click("#gutter-2");
+  await page.type("#breakpoint-2 input", "x > 0");
+  await checkEveryMark(page, seen);
+});

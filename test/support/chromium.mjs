@@ -5,6 +5,7 @@ import { mkdtempSync, readFileSync, rmSync } from "node:fs";
 import { createServer } from "node:http";
 import { tmpdir } from "node:os";
 import { extname, join } from "node:path";
+import { setTimeout } from "node:timers/promises";
 
 const types = { ".html": "text/html", ".js": "text/javascript", ".css": "text/css" };
 
@@ -54,19 +55,27 @@ class Page {
     return result.value;
   }
 
-  async visit(address) {
-    await this.send("Page.navigate", { url: "about:blank" });
-    await this.send("Page.navigate", { url: this.origin + address });
-    await this.run(async () => {
-      while (!document.querySelector(".bar")) await new Promise(requestAnimationFrame);
-    });
+  // This polls, since a promise that waited in the page could be lost with the blank one before it.
+  async open() {
+    await this.send("Page.navigate", { url: this.origin });
+    const isDrawn = { expression: "document.querySelector('footer') !== null" };
+    while (!(await this.send("Runtime.evaluate", isDrawn)).result.value) await setTimeout(50);
+  }
+
+  type(selector, text) {
+    return this.run((selector, text) => {
+      const field = document.querySelector(selector);
+      field.value = text;
+      field.dispatchEvent(new Event("input", { bubbles: true }));
+    }, selector, text);
   }
 
   click(selector) { return this.run((it) => document.querySelector(it).click(), selector); }
 
-  forceColors(isForced) {
+  async forceColors(isForced) {
     const features = [{ name: "forced-colors", value: isForced ? "active" : "none" }];
-    return this.send("Emulation.setEmulatedMedia", { features });
+    await this.send("Emulation.setEmulatedMedia", { features });
+    await this.run(() => {});
   }
 
   // Two pictures are equal as strings when their pixels are.
@@ -82,6 +91,9 @@ export async function withPage(use) {
   const profile = mkdtempSync(join(tmpdir(), "hindsight-"));
   const flags = ["--headless", "--remote-debugging-pipe", `--user-data-dir=${profile}`];
 
+  // Or a pixel could depend on what had been drawn there before.
+  flags.push("--disable-partial-raster");
+
   // Chromium's own sandbox won't start for root.
   if (process.getuid?.() === 0) flags.push("--no-sandbox");
   const program = process.env.CHROME_PATH ?? process.env.CHROME ?? "chromium";
@@ -96,6 +108,7 @@ export async function withPage(use) {
     const page = new Page((method, params) => send(method, params, sessionId), origin);
     const window = { width: 1280, height: 900, deviceScaleFactor: 1, mobile: false };
     await page.send("Emulation.setDeviceMetricsOverride", window);
+    await page.open();
     await use(page);
   };
 
