@@ -8,7 +8,7 @@ It's a web page with no server, written in Stet. Stet's pages are experimental, 
 only been tried in Chromium.
 
     stet run --watch    # serves it at http://127.0.0.1:8080, with Node 22.15 or later
-    stet test           # runs the tests, some of them in Chromium
+    stet test           # runs the tests, some of them in Chromium; --scripts adds forced colors
     stet prove          # proves the claims
     stet release        # writes the site to site/dist
 
@@ -69,6 +69,9 @@ only been tried in Chromium.
   already exists, with the lists inside it. The trail's rows don't count. Each is drawn once, as it
   is before the step, and one that no variable reaches says so and comes first. "Show more lists"
   holds back those past the first 40 in reach or inside, but never one that This step shows.
+- With the browser's forced colors on, the current line and the running call have a thick outline,
+  and a waiting line a dashed one. A value that feeds the step is filled, one that only chose a slot
+  is dashed, and the followed one has a double border. The timeline's bars are outlined.
 - A parameter's origin is the call that passed it. Writing the same value again is still a write.
 - A copy's slots and length are fed by the original's. A printed `[]` leads to the line that left it
   empty, and a line of output spells out about 200 of its lists' items.

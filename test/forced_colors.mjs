@@ -41,7 +41,7 @@ async function checkTheBill(page) {
       await page.run((it) => document.querySelector(it).getBoundingClientRect().toJSON(), bar);
     for (const [edge, x] of [["begins", left - 1], ["ends", right - 3]]) {
       const box = { x, y: top + 3, width: 4, height: height - 6 };
-      const isDrawn = await changes(page, bar, "hidden", "", box);
+      const isDrawn = await changes(page, bar, "style", "display: none", box);
       expect(isDrawn, `Bar ${number} hides where it ${edge}.`);
     }
   }

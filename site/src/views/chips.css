@@ -33,3 +33,10 @@ button.chip:hover { border-color: var(--followed); box-shadow: 0 0 0 3px var(--f
 
 .upcoming { padding: 2px 6px; border-radius: 6px; background: var(--now-soft); color: var(--now); font: 13px/1.5 var(--mono); white-space: nowrap }
 .upcoming.followed { background: var(--followed-soft); color: var(--followed) }
+
+/* Forced colors have no teal or pink, so an input is filled and a followed value has two borders. */
+@media (forced-colors: active) {
+  .chip.input-value { forced-color-adjust: none; border-color: CanvasText; background: Highlight }
+  .chip.input-value > :not(.badge) { color: HighlightText }
+  .chip.followed, .upcoming.followed { border: 3px double Highlight }
+}

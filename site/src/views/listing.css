@@ -32,3 +32,11 @@ button.gutter[aria-pressed="true"] { background: none; color: var(--breakpoint) 
 button.gutter[aria-pressed="true"]::before { opacity: 1 }
 button.gutter.conditional::before { border-radius: 2px; rotate: 45deg; scale: 0.9 }
 span.gutter { opacity: 0.7 }
+
+/* Forced colors drop backgrounds and shadows. */
+@media (forced-colors: active) {
+  li.waiting { outline: 1px dashed CanvasText; outline-offset: -1px }
+  li[aria-current] { outline: 3px solid Highlight; outline-offset: -2px }
+  li[aria-current].stopped { outline-style: double }
+  .dimmed > code, .dimmed > code > span { color: GrayText }
+}

@@ -19,3 +19,7 @@ ul { display: flex; flex-wrap: wrap; gap: 6px; margin: 0; padding: 8px 10px; lis
   .frame { transition: translate 160ms }
   @starting-style { .frame { translate: 0 -12px } }
 }
+
+@media (forced-colors: active) {
+  .frame.running { outline: 3px solid Highlight; outline-offset: -2px }
+}

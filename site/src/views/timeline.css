@@ -38,3 +38,10 @@ input::-moz-range-thumb { width: 1px; height: 100px; border: 0 }
 @media (max-width: 959px), (max-height: 680px) {
   .bars { height: 36px }
 }
+
+/* Forced colors drop the bars' backgrounds. */
+@media (forced-colors: active) {
+  .bar { outline: 1px solid CanvasText; outline-offset: -1px }
+  .future { border-color: Highlight }
+  .future::before { background: Highlight }
+}
