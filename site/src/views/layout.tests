@@ -1,5 +1,5 @@
 import test_tabs { BrowserTab, css, open_tab }
-import ../app { open_program }
+import ../app { open_program, shown }
 
 with test_tabs
 
@@ -85,4 +85,47 @@ test "a line of output, a test and a call are each in sight with their reason, h
     expect not tab.overflows_horizontally(css("#step"))
     tab.click(css(".reason button"))
   }
+}
+
+const current_row = ".crumb[aria-current=true]"
+
+fn is_working_in_sight(tab: BrowserTab) -> Bool {
+  [".working h3", ".formula"].all(part => is_within(tab, part, ["#workings", "#step", "main"]))
+}
+
+fn is_rest_in_sight(tab: BrowserTab) -> Bool {
+  is_within(tab, ".reason", ["#step", "main"])
+    and is_within(tab, current_row, [".chains", "#step", "main"])
+}
+
+// Drags the divider under Output.
+fn drag_divider(tab: BrowserTab, distance: F64) {
+  divider = css("[role=separator][aria-label*=Output]")
+  tab.point_at(divider, 100.0, 0.5)
+  tab.pointer_down()
+  tab.point_at(divider, 100.0, 0.5 + distance)
+  tab.pointer_up()
+}
+
+test "in a short window, a followed value's input is in sight" {
+  set_time_limit(120s)
+  (width, height) = each((960, 640), (1024, 600), (844, 390))
+  tab = open_tab("/")
+  tab.resize(width, height)
+  tab.click("Printed: 255")
+  expect tab.texts(css(".working h3")) == ["total(basket) returns 255"]
+  expect is_working_in_sight(tab)
+  if width >= 960 { expect is_rest_in_sight(tab) }
+}
+
+test "the current row stays in sight when the divider above it is dragged" {
+  set_time_limit(120s)
+  tab = open_program("s = 0; for i in 1 to 30; s = s + i; end; print(s)")
+  tab.click("Printed: 465")
+  for _ in 0..12 { tab.click(css(".formula [aria-label^='s:']")) }
+  top = tab.bounding_box(css("#step")).y
+  drag_divider(tab, 100.0)
+  expect tab.bounding_box(css("#step")).y == top + 100.0
+  expect shown(tab, current_row) == "s=171line3,inmainprogramstep37"
+  expect is_working_in_sight(tab) and is_rest_in_sight(tab)
 }
