@@ -1,3 +1,4 @@
+import random
 import test_tabs { BrowserTab, css, open_tab }
 import ../app { open_program, shown }
 
@@ -128,4 +129,45 @@ test "the current row stays in sight when the divider above it is dragged" {
   expect tab.bounding_box(css("#step")).y == top + 100.0
   expect shown(tab, current_row) == "s=171line3,inmainprogramstep37"
   expect is_working_in_sight(tab) and is_rest_in_sight(tab)
+}
+
+// The trail's heading, a row of two lines, and the gaps between the working, the reason and those.
+const trail_and_gaps = 100.0
+
+// The working comes first, from its top, and whatever else has room is in sight too.
+fn expect_answer_in_sight(tab: BrowserTab) {
+  main = tab.bounding_box(css("main"))
+  room = if main.width < 960.0 { main.height } else { tab.bounding_box(css("#step")).height }
+  working = tab.bounding_box(css(".working")).height
+  reason = tab.bounding_box(css(".reason")).height
+  expect is_within(tab, ".working h3", ["#workings", "#step", "main"])
+  if working + 4.0 <= room { expect is_working_in_sight(tab) }
+  if working + reason + 20.0 <= room { expect is_within(tab, ".reason", ["#step", "main"]) }
+  if working + reason + trail_and_gaps <= room { expect is_rest_in_sight(tab) }
+}
+
+test "after any click, resize or drag, as much of the answer is in sight as has room" {
+  set_time_limit(5m)
+  terms = each(0, 12, 100)
+  tab = open_program("s = 0; for i in 1 to 40; s = s + i{" + 0".repeat(terms)}; end; print(s)")
+  tab.click("Printed: 820")
+  var rng = random.new(terms)
+  for _ in 0..40 {
+    has_panes = tab.bounding_box(css("main")).width >= 960.0
+    match rng.below(6) {
+      0 => tab.resize([360, 844, 960, 1280][rng.below(4)], 390 + rng.below(400))
+      1 => tab.resize(
+        tab.bounding_box(css("main")).width.to_int_clamped(0, 1280),
+        480 + rng.below(300),
+      )
+      2 if has_panes =>
+        drag_divider(tab, tab.bounding_box(css("#step")).height - F64(90 + rng.below(300)))
+      3 if has_panes =>
+        tab.press_in(css("[role=separator][aria-label*=Program]"), ["home", "end"][rng.below(2)])
+      4 => tab.click(css(current_row))
+      else => tab.click(css(".formula [aria-label^='s:']"))
+    }
+
+    expect_answer_in_sight(tab)
+  }
 }
