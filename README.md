@@ -47,8 +47,11 @@ only been tried in Chromium.
   Whole lists are counted apart, so that another reason can't hide their advice.
 - A row of the trail is joined to the one above only if it fed that row, is under its "Looked up
   with", or is its step's reason. Any other row begins a new chain, whose "Where you started" leads
-  to the step where that row was clicked. Each row gives its step, and the current one stays in sight
-  with its working and its reason. To leave room for that, long text in a row or a reason is clipped.
+  to the step where that row was clicked. Each row gives its step.
+- After a click, a resize or a drag of a divider, the followed working, its reason and the current
+  row are in sight. To leave room for that, long text in a row or a reason is clipped. Where they
+  can't all fit, the working comes first, from its top, and the rest can be scrolled to. On a narrow
+  screen, a change of height while you're in a breakpoint's box is taken for a keyboard, and ignored.
 - A followed call shows the workings of its arguments, and a followed line of output those of its
   values. Their inputs are what fed it.
 - This step says "It calls seven()" of any step that calls one of the program's functions with no
@@ -198,8 +201,8 @@ is its step's reason.**
 - Proved: the trail has every row once, in order, and joins just those (debugger/trail.stet).
 - Proved: following something new adds its row, and drops only the rows below the current one, however
   long the trail is. Following something that already has a row changes none.
-- Only tested: that the current row, its working and its reason are in sight, in windows of
-  1280 × 800, 960 × 640 and 360 × 700. A shorter window can cut off the working.
+- Only tested: that as much of the working, its reason and the current row is in sight as has room,
+  after random clicks, resizes and drags, in windows down to 360 wide and 390 high.
 
 **Every existing list that This step shows by number is drawn, and each slot leads to its latest
 write.**

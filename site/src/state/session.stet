@@ -13,6 +13,9 @@ data Place { source: Text, position: Int, followed: Lead? = none, trail: Trail =
 
 var chosen: Place? = none
 
+// Following the same thing again changes nothing else, but should still bring it into sight.
+pub var follow_count = 0
+
 // A place means nothing in another run. So however the program changes, even from another tab, the
 // person starts at its finish, which is where a wrong answer shows.
 live place = if @chosen is some(last) and last.source == workspace.source {
@@ -57,6 +60,7 @@ pub fn follow(lead: Lead) {
 
   next.trail.add(Hop { lead, from: @position }, @followed)
   @chosen = next
+  @follow_count += 1
 }
 
 pub fn clear_trail() { @chosen = Place { ..@place, trail: Trail() } }

@@ -3,5 +3,5 @@
 /* Breakpoints get room of their own, so that the program keeps some lines in sight. */
 .one-column > :global(.panel:has(.breakpoint)) { max-height: 370px }
 
-/* The reason and the trail get room of their own, if the window can show it all. */
-.one-column > :global(#step) { max-height: clamp(300px, 100dvh - 220px, 450px) }
+/* The working, the reason and the trail can have all that the window shows of the column. */
+.one-column > :global(#step) { max-height: 100cqh }

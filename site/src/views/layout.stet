@@ -17,7 +17,13 @@ var window_size = Window.size()
 task follow_window {
   loop {
     await Window.wait_for(["resize"])
-    @window_size = Window.size()
+    size = Window.size()
+
+    // A phone's keyboard mustn't make the column scroll away from the box that it's for.
+    is_keyboard = size.0 == @window_size.0
+      and size.0 < least_width_for_panes
+      and not Window.find(".breakpoint input:focus", "").is_empty()
+    if not is_keyboard { @window_size = size }
   }
 }
 
@@ -31,25 +37,37 @@ const step_rows = [Pane { label: "Output", size: 116 }, Pane { label: "This step
 const memory_rows = [Pane { label: "Call stack" }, Pane { label: "Lists", size: 220 }]
 
 pub view Debugger() {
-  // This is none on a narrow screen, where a keyboard that opens mustn't make the column scroll.
+  var column_widths = List<Int>()
+  var step_heights = List<Int>()
+
+  // This is none on a narrow screen, where a new size mustn't scroll the column to the program.
   live room_for_panes = if @window_size.0 < least_width_for_panes {
     none
   } else {
     some(@window_size)
   }
 
-  task keep_in_view {
+  task keep_line_in_view {
     restart on session.position, session.followed, @room_for_panes
 
     if session.step.line > 0 { Window.scroll_into_view("gutter-{session.step.line}") }
+  }
 
-    // The answer to a click mustn't be left scrolled out of sight.
-    if session.followed is not none {
-      Window.scroll("frames", 0, 0)
-      Window.scroll("workings", 0, 0)
-      Window.scroll_into_view("current-crumb")
-      Window.scroll_into_view("step")
-    }
+  task keep_answer_in_view {
+    restart on session.position,
+      session.followed,
+      session.follow_count,
+      @window_size,
+      @column_widths,
+      @step_heights
+
+    Window.scroll("step", 0, 0)
+    if session.followed is none { return }
+    Window.scroll("frames", 0, 0)
+    Window.scroll("workings", 0, 0)
+
+    // Each scrolls only as far as it must, so the last wins if there isn't room for them all.
+    for id in ["step", "current-crumb", "top-of-workings"] { Window.scroll_into_view(id) }
   }
 
   if @room_for_panes is none {
@@ -57,11 +75,11 @@ pub view Debugger() {
       <OutputPanel/><StepPanel/><ProgramPanel/><StackPanel/><ListsPanel/>
     </div>
   } else {
-    <Panes panes={columns}>
+    <Panes panes={columns} sizes={edit @column_widths}>
       view pane(column) {
         match column {
           0 => <ProgramPanel/>
-          1 => <Panes is_stacked panes={step_rows}>
+          1 => <Panes is_stacked panes={step_rows} sizes={edit @step_heights}>
             view pane(row) {
               if row == 0 { <OutputPanel/> } else { <StepPanel/> }
             }

@@ -26,52 +26,52 @@ pub fn is_within(tab: BrowserTab, part: Str, boxes: [Str]) -> Bool {
     .all(outer => inner.y > outer.y - 1.0 and inner.y + inner.height < outer.y + outer.height + 1.0)
 }
 
-pub fn expect_row_and_working_in_sight(tab: BrowserTab) {
-  row = ".crumb[aria-current=true]"
-  expect is_within(tab, row, [".trail", "#step", "main"])
-  expect not tab.bounding_box(css(row)).overlaps(tab.bounding_box(css(".trail h2")))
+// A working that `is_long` may leave no room for the reason or the row.
+pub fn expect_row_and_working_in_sight(tab: BrowserTab, is_long: Bool = false) {
   for part in [".working h3", ".formula > :first-child"] {
     expect is_within(tab, part, ["#workings", "#step", "main"])
   }
 
-  expect is_within(tab, ".reason", ["#step", "main"])
+  expect_answer_in_sight(tab)
+  if is_long { return }
+  expect is_rest_in_sight(tab)
+  expect not tab.bounding_box(css(current_row)).overlaps(tab.bounding_box(css(".trail h2")))
 }
 
 test "the current row and its working are in sight, whatever the window and the way there" {
-  set_time_limit(5m)
+  set_time_limit(10m)
   (width, height) = each((1280, 800), (960, 640), (360, 700))
 
   // The second working is taller than the panel.
-  tab = open_program(
-    "s = 0; for i in 1 to 40; s = s + i{each("", " + 0".repeat(100))}; end; print(s)"
-  )
+  (padding, is_long) = each(("", false), (" + 0".repeat(100), true))
+  tab = open_program("s = 0; for i in 1 to 40; s = s + i{padding}; end; print(s)")
   tab.resize(width, height)
   input = css(".formula [aria-label^='s:']")
   tab.click("Printed: 820")
   for _ in 0..14 {
     tab.click(input)
-    expect_row_and_working_in_sight(tab)
+    expect_row_and_working_in_sight(tab, is_long: is_long)
   }
 
   // These go to rows that the trail already has, at its top and then at its bottom.
   for button in ["Run", "Printed: 820"] { tab.click(button) }
-  expect_row_and_working_in_sight(tab)
+  expect_row_and_working_in_sight(tab, is_long: is_long)
   tab.click(css(".trail li:last-child button"))
   for button in ["Edit", "Discard changes"] { tab.click(button) }
-  expect_row_and_working_in_sight(tab)
+  expect_row_and_working_in_sight(tab, is_long: is_long)
 
   // A pane that shrinks has less room for the trail.
   if width >= 960 {
     for extra in [500, 0] { tab.resize(width, height + extra) }
-    expect_row_and_working_in_sight(tab)
+    expect_row_and_working_in_sight(tab, is_long: is_long)
   }
 
   // The panels are drawn afresh in the other layout.
   tab.resize(if width < 960 { 1280 } else { 800 }, height)
-  expect_row_and_working_in_sight(tab)
+  expect_row_and_working_in_sight(tab, is_long: is_long)
 }
 
-test "a line of output, a test and a call are each in sight with their reason, however long" {
+test "a line of output, a test and a call are each in sight, with their reason if it has room" {
   set_time_limit(5m)
   (width, height) = each((1280, 800), (960, 640), (360, 700))
   (name, padding) = ("a_very_long_name".repeat(4), " + 0".repeat(40))
@@ -81,8 +81,8 @@ test "a line of output, a test and a call are each in sight with their reason, h
   )
   tab.resize(width, height)
   tab.click("Why? Output line 1")
-  for _ in 0..3 {
-    expect_row_and_working_in_sight(tab)
+  for is_long in [false, true, true] {
+    expect_row_and_working_in_sight(tab, is_long: is_long)
     expect not tab.overflows_horizontally(css("#step"))
     tab.click(css(".reason button"))
   }
@@ -138,7 +138,8 @@ const trail_and_gaps = 100.0
 fn expect_answer_in_sight(tab: BrowserTab) {
   main = tab.bounding_box(css("main"))
   room = if main.width < 960.0 { main.height } else { tab.bounding_box(css("#step")).height }
-  working = tab.bounding_box(css(".working")).height
+  parts = tab.bounding_boxes(css("#workings > :is(p, .working)"))
+  working = parts[parts.size - 1].y + parts[parts.size - 1].height - parts[0].y
   reason = tab.bounding_box(css(".reason")).height
   expect is_within(tab, ".working h3", ["#workings", "#step", "main"])
   if working + 4.0 <= room { expect is_working_in_sight(tab) }
@@ -147,7 +148,7 @@ fn expect_answer_in_sight(tab: BrowserTab) {
 }
 
 test "after any click, resize or drag, as much of the answer is in sight as has room" {
-  set_time_limit(5m)
+  set_time_limit(10m)
   terms = each(0, 12, 100)
   tab = open_program("s = 0; for i in 1 to 40; s = s + i{" + 0".repeat(terms)}; end; print(s)")
   tab.click("Printed: 820")
@@ -160,8 +161,10 @@ test "after any click, resize or drag, as much of the answer is in sight as has 
         tab.bounding_box(css("main")).width.to_int_clamped(0, 1280),
         480 + rng.below(300),
       )
-      2 if has_panes =>
-        drag_divider(tab, tab.bounding_box(css("#step")).height - F64(90 + rng.below(300)))
+      2 if has_panes => drag_divider(
+        tab,
+        max(tab.bounding_box(css("#step")).height - F64(90 + rng.below(300)), -120.0),
+      )
       3 if has_panes =>
         tab.press_in(css("[role=separator][aria-label*=Program]"), ["home", "end"][rng.below(2)])
       4 => tab.click(css(current_row))
@@ -170,4 +173,29 @@ test "after any click, resize or drag, as much of the answer is in sight as has 
 
     expect_answer_in_sight(tab)
   }
+}
+
+test "what has no room can be scrolled to" {
+  set_time_limit(120s)
+  (width, height) = each((960, 640), (844, 390))
+  tab = open_program("a = 1; s = a{" + 0".repeat(100)}; print(s)")
+  tab.resize(width, height)
+  tab.click("Printed: 1")
+  expect not is_rest_in_sight(tab)
+  tab.scroll_by(css(".working h3"), 0.0, 2000.0)
+  expect is_rest_in_sight(tab)
+}
+
+test "on a phone, the keyboard doesn't scroll away from a breakpoint's box" {
+  set_time_limit(120s)
+  tab = open_tab("/")
+  tab.resize(360, 700)
+  for target in ["Printed: 255", "Breakpoint on line 9", "Condition for line 9"] {
+    tab.click(target)
+  }
+
+  tab.resize(360, 500)
+  tab.focus("Remove the breakpoint on line 9")
+  tab.resize(360, 700)
+  expect is_within(tab, "#breakpoint-9", ["main"]) and not is_working_in_sight(tab)
 }

@@ -1,8 +1,9 @@
-#step { outline: none }
+#step { overflow: auto; outline: none }
 #step > header small { max-height: 32px; overflow: hidden; line-height: 16px; overflow-wrap: anywhere }
 
-/* It takes only the room that it needs, and leaves the rest to the trail. */
-.step { flex: 0 1 auto; display: flex; flex-direction: column; gap: 10px }
+/* It takes all the room that it needs, and the panel scrolls if too little is left for the trail. */
+.step { flex: none; display: flex; flex-direction: column; gap: 10px }
+#top-of-workings { position: absolute; top: 0; height: 1px }
 
 p, h3 { margin: 0 }
 code { padding: 0; border: 0; background: none; font-size: 0.95em; font-weight: 600; overflow-wrap: anywhere }
@@ -31,6 +32,9 @@ samp { font: 14px/1.6 var(--mono); white-space: pre-wrap }
 
 /* A short pane has to hold the working, the reason and the trail. The trail's row gives the heading. */
 @media (min-width: 960px) and (max-height: 720px) {
+  #step > header { min-height: 28px; padding-block: 0 }
+  .step { padding-bottom: 4px }
   .heading:has(+ .working) { display: none }
-  .working { gap: 6px; padding: 7px 12px }
+  .working { gap: 4px; padding: 4px 12px }
+  .formula :global(.chip) { padding-block: 0 }
 }

@@ -22,6 +22,7 @@ pub view StepPanel() {
       }
     </header>
     <div class="panel-body step" id="workings">
+      <div id="top-of-workings"></div>
       match session.step.kind {
         :start => <p class="lead">"Nothing has run yet. Press Step into to begin."</p>
         :finish => <Ending/>

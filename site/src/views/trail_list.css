@@ -1,6 +1,6 @@
-/* It scrolls apart from the working, and has room for two rows however tall that is. */
-.trail { flex: 1 0 92px; display: flex; flex-direction: column; min-height: 0 }
-.chains { overflow: auto; padding: 0 14px 6px; scroll-padding: 6px }
+/* It scrolls apart from the working, and always has room for a row of two lines. */
+.trail { flex: 1 1 92px; display: flex; flex-direction: column; min-height: 76px }
+.chains { overflow: auto; padding: 0 14px 6px; scroll-padding: 2px }
 
 header { display: flex; align-items: center; justify-content: space-between; padding: 0 14px }
 
