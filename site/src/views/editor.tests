@@ -115,3 +115,20 @@ test "the editor says what to write for += and elif" {
     expect tab.is_disabled("Run it")
   }
 }
+
+test "the editor says that print gives no value" {
+  set_time_limit(120s)
+  tab = open_tab("/#own")
+  tab.click("Edit")
+  for (text, verdict) in [
+    ("y = print(1)", "Line 1: print gives no value, so it needs a line of its own."),
+    (
+      "def f(x)\nreturn print(x)\nend",
+      "Line 2: print gives no value, so it needs a line of its own.",
+    ),
+    ("y = g(1)", "Line 1: There's no function called g."),
+  ] {
+    tab.type("Your program", text)
+    expect tab.texts(css(".verdict")) == [verdict] and tab.is_disabled("Run it")
+  }
+}
