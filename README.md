@@ -81,7 +81,8 @@ only been tried in Chromium.
 - Lists are shared, and a function sees only its own variables. Numbers have 64 bits, an overflow
   stops the program, and division rounds toward zero.
 - For `+=`, `-=`, `*=`, `/=`, `%=` and `elif`, the editor says what to write instead. `elif` can still
-  be a name.
+  be a name. It says that `print` gives no value wherever a line uses one from it, as `print(1) + 2`
+  does too.
 - A run is cut off at 20,000 steps or 200 nested calls, or sooner if it makes a great many values or
   its calls are nested in much other code. What had run can still be debugged. The message says
   which limit was met, and that the program may never end or may just be too big for this page. For

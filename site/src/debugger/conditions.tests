@@ -63,3 +63,9 @@ test "a breakpoint with its own `if`'s condition is hit just when that's taken" 
     .filter(step => breakpoints.any(breakpoint => breakpoint.line == recording.steps[step].line))
   expect survey(recording, breakpoints).hits.positions == taken
 }
+
+test "a box that calls print is told that it can't call functions" {
+  tally = survey(recorded("x = 1"), [Breakpoint { line: 1, condition: "print(1)" }]).tallies[1]
+  expect tally.complaints.get(:condition) is some(complaint)
+    and complaint.reason.ends_with("can't make lists or call functions.")
+}

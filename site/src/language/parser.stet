@@ -1,6 +1,6 @@
 // Reads a whole program, a line at a time.
 import ./habits { elif_advice, shorthand_advice }
-import ./line_reader { CallSite, LineReader }
+import ./line_reader { CallSite, LineReader, print_advice }
 import ./syntax { Builtin, Command, Function, PrintItem, Program, Statement, SyntaxError }
 
 // `reader` is on the line that's being read, and `program` has what's been read so far.
@@ -200,5 +200,6 @@ fn read_print_items(edit reader: LineReader) -> List<PrintItem> {
     })
   }
 
+  if reader.is_at_use_of_value() { fail reader.error(print_advice) }
   items
 }
