@@ -44,6 +44,7 @@ pub fn moved_lines(before: [Line], after: [Line]) -> Map<Line, Line> {
   var parts = Set.of(after.map(line => line.function)), moves = Map<Line, Line>()
   parts.add(none)
   for part in parts {
+    // No move so far leaves its part, and the parts that are done keep their ends.
     invariant are_between(moves, before, after)
     invariant every from, to in moves { to.function == from.function }
     invariant every done in parts {
@@ -54,11 +55,7 @@ pub fn moved_lines(before: [Line], after: [Line]) -> Map<Line, Line> {
     within = moved_within(lines_in(part, before), lines_in(part, after))
     prove every from, _ in within { from.function == part }
     add_moves(edit moves, within)
-    prove every from, to in earlier {
-      if from.function != part { moves.get(from) == to }
-    }
 
-    proof still_keeps_ends(within, moves, part, before, after)
     prove every other: Text? {
       if other != part and part_keeps_ends(earlier, other, before, after) {
         part_keeps_ends(moves, other, before, after)
@@ -106,80 +103,17 @@ fn add_strays(edit moves: Map<Line, Line>, take strays: Map<Line, Line>) {
   add_moves(edit moves, strays)
 }
 
-spec fn are_between(moves: Map<Line, Line>, before: [Line], after: [Line]) -> Bool {
-  every from, to in moves { before.has(from) and after.has(to) }
-}
-
-spec fn part_keeps_ends(
-  moves: Map<Line, Line>,
-  part: Text?,
-  before: [Line],
-  after: [Line],
-) -> Bool {
-  if are_in_order(before) {
-    keeps_ends(moves, lines_in(part, before), lines_in(part, after))
-  }
-}
-
-proof fn still_keeps_ends(
-  earlier: Map<Line, Line>,
-  later: Map<Line, Line>,
-  part: Text?,
-  before: [Line],
-  after: [Line],
-) {
-  spec is_kept = every from, to in earlier {
-    if from.function == part and from.text == to.text { later.get(from) == to }
-  }
-
-  claim if is_kept and part_keeps_ends(earlier, part, before, after) {
-    part_keeps_ends(later, part, before, after)
-  }
-
-  claim if not after.any(line => line.function == part) {
-    part_keeps_ends(later, part, before, after)
-  }
-}
-
-spec fn are_in_order(lines: [Line]) -> Bool {
-  every later in 0..lines.size {
-    every earlier in 0..later { lines[earlier].number < lines[later].number }
-  }
-}
-
-// Whether each line above the first change, and each below the last, goes to the one that's as far
-// from that end.
-spec fn keeps_ends(moves: Map<Line, Line>, before: [Line], after: [Line]) -> Bool {
-  shorter = min(before.size, after.size)
-  (every index in 0..shorter {
-    if is_above_changes(before, after, index) { moves.get(before[index]) == after[index] }
-  })
-    and every back in 1..=shorter {
-      if is_below_changes(before, after, back)
-          and not is_above_changes(before, after, shorter - back) {
-        moves.get(before[before.size - back]) == after[after.size - back]
-      }
-    }
-}
-
-spec fn is_above_changes(before: [Line], after: [Line], index: Int) -> Bool {
-  every other in 0..=index { before[other].text == after[other].text }
-}
-
-// `back` is 1 for the last line.
-spec fn is_below_changes(before: [Line], after: [Line], back: Int) -> Bool {
-  every other in 1..=back {
-    before[before.size - other].text == after[after.size - other].text
-  }
-}
-
 fn lines_in(part: Text?, lines: [Line]) -> List<Line> {
+  claim every line: Line {
+    result.has(line) == (lines.has(line) and line.function == part)
+  }
+
   claim if are_in_order(lines) { are_in_order(result) }
 
   lines.filter(line => line.function == part)
 }
 
-// The same for the lines of one part. Each round pairs up some that the earlier ones left.
+// The moves among the lines of one part. Each round pairs up some that the earlier ones left.
 fn moved_within(before: [Line], after: [Line]) -> Map<Line, Line> {
   claim are_between(result, before, after)
   claim if are_in_order(before) { keeps_ends(result, before, after) }
@@ -212,19 +146,13 @@ fn unchanged_ends(before: [Line], after: [Line]) -> Map<Line, Line> {
 
   var moves = Map<Line, Line>(), top = 0, old_end = before.size, new_end = after.size
   while top < min(old_end, new_end) and before[top].text == after[top].text {
-    invariant 0 <= top <= min(old_end, new_end) and are_between(moves, before, after)
     invariant is_above_changes(before, after, top - 1)
-    invariant if are_in_order(before) {
-      every index in 0..top { moves.get(before[index]) == after[index] }
-    }
 
     moves[before[top]] = after[top]
     top += 1
   }
 
   while top < min(old_end, new_end) and before[old_end - 1].text == after[new_end - 1].text {
-    invariant top <= old_end <= before.size and top <= new_end
-    invariant before.size - old_end == after.size - new_end and are_between(moves, before, after)
     invariant if are_in_order(before) {
       (every index in 0..top { moves.get(before[index]) == after[index] })
         and every index in old_end..before.size {
@@ -289,4 +217,73 @@ fn guessed_moves(before: [Line], after: [Line]) -> Map<Line, Line> {
   }
 
   moves
+}
+
+// Whether each move is from one of `before` to one of `after`.
+spec fn are_between(moves: Map<Line, Line>, before: [Line], after: [Line]) -> Bool {
+  every from, to in moves { before.has(from) and after.has(to) }
+}
+
+spec fn part_keeps_ends(
+  moves: Map<Line, Line>,
+  part: Text?,
+  before: [Line],
+  after: [Line],
+) -> Bool {
+  if are_in_order(before) {
+    keeps_ends(moves, lines_in(part, before), lines_in(part, after))
+  }
+}
+
+// A part keeps its ends for as long as its unchanged lines' moves are left alone.
+proof fn still_keeps_ends(
+  earlier: Map<Line, Line>,
+  later: Map<Line, Line>,
+  part: Text?,
+  before: [Line],
+  after: [Line],
+) {
+  spec is_kept = every from, to in earlier {
+    if from.function == part and from.text == to.text { later.get(from) == to }
+  }
+
+  claim if is_kept and part_keeps_ends(earlier, part, before, after) {
+    part_keeps_ends(later, part, before, after)
+  }
+
+  claim if not after.any(line => line.function == part) {
+    part_keeps_ends(later, part, before, after)
+  }
+}
+
+spec fn are_in_order(lines: [Line]) -> Bool {
+  every later in 0..lines.size {
+    every earlier in 0..later { lines[earlier].number < lines[later].number }
+  }
+}
+
+// Whether each line above the first change, and each below the last, goes to the one that's as far
+// from that end.
+spec fn keeps_ends(moves: Map<Line, Line>, before: [Line], after: [Line]) -> Bool {
+  shorter = min(before.size, after.size)
+  (every index in 0..shorter {
+    if is_above_changes(before, after, index) { moves.get(before[index]) == after[index] }
+  })
+    and every back in 1..=shorter {
+      if is_below_changes(before, after, back)
+          and not is_above_changes(before, after, shorter - back) {
+        moves.get(before[before.size - back]) == after[after.size - back]
+      }
+    }
+}
+
+spec fn is_above_changes(before: [Line], after: [Line], index: Int) -> Bool {
+  every other in 0..=index { before[other].text == after[other].text }
+}
+
+// `back` is 1 for the last line.
+spec fn is_below_changes(before: [Line], after: [Line], back: Int) -> Bool {
+  every other in 1..=back {
+    before[before.size - other].text == after[after.size - other].text
+  }
 }
