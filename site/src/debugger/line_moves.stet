@@ -66,7 +66,8 @@ pub fn moved_lines(before: [Line], after: [Line]) -> Map<Line, Line> {
   }
 
   // A function that has gone may have been renamed, or its lines may have been put anywhere.
-  var strays = guessed_moves(before, after)
+  has_strays = before.any(line => not parts.has(line.function))
+  var strays = if has_strays { guessed_moves(before, after) } else { Map<Line, Line>() }
   strays.retain((from, _) => not parts.has(from.function))
   spec earlier = moves
   add_strays(edit moves, strays)
