@@ -122,10 +122,10 @@ These are only tested, and the rules below rest on them:
 - **Reading text:** parsing a program or a breakpoint's boxes, and drawing the flowchart of which
   line can follow which. What's found from the flowchart is compared, on random programs, with a
   model that has none (model/deciding.tests).
-- **The page itself:** what each button and click asks of the proved code, all that's drawn, saving,
-  sharing, and moving breakpoints after an edit.
+- **The page itself:** what each button and click asks of the proved code, all that's drawn, saving
+  and sharing. A script checks that what color marks also shows in forced colors (test/).
 
-No proof rules out a panic, so indexes are checked as the page runs. REVIEWS.md lists the known bugs.
+No proof rules out a panic, so indexes are checked as the page runs. REVIEWS.md has the reviews.
 
 **Running backward stops at exactly the same breakpoint hits as running forward, in reverse order.**
 
@@ -147,6 +147,19 @@ No proof rules out a panic, so indexes are checked as the page runs. REVIEWS.md 
 - Only tested: the counts of hits and visits, the complaints, and that breakpoints saved before
   there was a second box open with it blank. On random programs, the stops, the counts and a watch's
   skipped visits are compared with a plain debugger's (model/stopping.tests).
+
+**An edit never removes a breakpoint without saying so, and never moves one out of the main program
+or a function whose name remains. There, lines above the first change and below the last keep their
+breakpoints and both boxes, if they can still hold one.**
+
+- Proved: no line is moved out of such a part, and those lines go to the ones that are as far from
+  its top or its bottom (debugger/line_moves.stet). The breakpoints are then just those whose lines
+  became lines that can run, each with both its boxes (debugger/document.stet).
+- Proved: the notice names each breakpoint, unless one with the same boxes is on a line with its
+  number or its text. It calls as many removed as have gone.
+- Only tested, on random edits (model/editing.tests): which function a line is in and whether it can
+  run, that blank lines and comments aren't changes, and that no two breakpoints end up on one line.
+  So is the notice's naming no others, and its giving the right text and new number.
 
 **Stepping into, over and out land where they should, in both directions.** All six are proved. A
 hit or an end of the run cuts any of them short (debugger/travel.stet, debugger/landing.stet).
@@ -173,6 +186,12 @@ calls share a name.**
   at a value that's written in its line.
 - Only tested, by examples: where a printed value leads, which call a name in the program belongs
   to, what an input is called, a crash's clues, and the slot that a push is about to add.
+
+**This step never says that a step makes no new value when it makes a call.**
+
+- Proved: a step is found to make nothing exactly when the recording has no call and no write for it
+  (debugger/explanation.stet).
+- Only tested: that the sentence is shown only then, and which call "It calls" gives.
 
 **A step's reason is the latest earlier test in that very call that decides its line, or else the
 step that made the call, even when recursive calls run the same lines.**
@@ -235,9 +254,9 @@ It's all in site/src, where only state/, views/ and app.stet have vars or views.
 | language/ | Pebble's tokens, syntax and parser, and a program's flowchart |
 | history/ | The ledger, and the recording of a run |
 | running/ | The interpreter, which makes a recording |
-| debugger/ | Travel, breakpoints, what there is to see at a step, and why a line did or didn't run |
+| debugger/ | Travel, breakpoints and how edits move them, what there is to see at a step, and why a line did or didn't run |
 | cases/ | The programs that come with the page, and those that are shared |
-| model/ | For tests alone: random programs, a plain interpreter, and the checks that use them |
+| model/ | For tests alone: random programs and edits, a plain interpreter, and the checks that use them |
 | state/, views/ | The page |
 
 Of Stet's parts, it uses the look, icons, panes, code_view's `CodeField`, dialog, menus, floating,
@@ -245,6 +264,7 @@ toasts, tooltips and shortcuts. It leaves these:
 
 - code_view's `Code` and `Lines`, which have no place for breakpoints in the gutter or for names
   that can be clicked. The editor can't be taught Pebble either, so it borrows Python's colors.
+- toasts for the notice about breakpoints, which has to outlast a reload and go with its program.
 - menus' `Popover` for "Why not?", since that button often travels and opens nothing. Its sentence is
   in a floating panel.
 - data_table, since the stack and the lists are drawings, with nothing to sort or filter.

@@ -1,5 +1,9 @@
 # Reviews
 
+The bugs below have all been fixed, and so have high-contrast mode, the message about `print` and the
+silent loss of a breakpoint. The owner chose to leave a killed browser's saves, old links and long
+lists as they are.
+
 ## 2027-01-08, at 5666bff
 
 I read the code, and tried the built page in Chromium:
