@@ -1,12 +1,13 @@
 import test_tabs { BrowserTab, css, open_tab }
 import ./cases/addresses { shared_address }
+import ./helpers/runs { with_newlines }
 import ./views/editor { run_program }
 
 with test_tabs
 
 // Opens a link to a program, in which a semicolon stands for a new line.
 pub fn open_program(source: Str) -> BrowserTab {
-  open_tab("/#{shared_address(source.replace("; ", "\n"))}")
+  open_tab("/#{shared_address(with_newlines(source))}")
 }
 
 // The number of the current line, or "" at the start and the end.

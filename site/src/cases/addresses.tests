@@ -1,3 +1,4 @@
+import ../helpers/runs { with_newlines }
 import ../model/programs { random_program }
 
 test "a link that's cut short is damaged, even if what's left is a program" {
@@ -6,7 +7,7 @@ test "a link that's cut short is damaged, even if what's left is a program" {
 }
 
 test "a link opens the very program that was shared, or none" (seed: Int, at: u16, letter: Char) {
-  source = random_program(seed).replace("; ", "\n")
+  source = with_newlines(random_program(seed))
   address = shared_address(source)
   expect case_at(address).source == source
 

@@ -1,5 +1,5 @@
 import ../debugger/output { printed_text }
-import ../running/statements { recorded }
+import ../helpers/runs { recorded }
 
 test "each case goes wrong as its story says, and one change mends it" {
   (id, wrong, mistake, mended) = each(

@@ -1,19 +1,6 @@
-import ../running/statements { recorded }
-import ./travel { Direction, destination }
+import ../helpers/runs { recorded, stops }
 
 const fibonacci = "def f(n); if n < 2; return n; end; return f(n - 1) + f(n - 2); end; x = f(4)"
-
-// The positions where running stops, from one end of the run to the other.
-pub fn stops(recording: Recording, breakpoints: [Breakpoint], direction: Direction) -> List<Int> {
-  hits = survey(recording, breakpoints).hits
-  var position = if direction == :forward { 0 } else { recording.last_position() }
-  var found = List<Int>()
-  loop {
-    position = destination(recording.steps, hits, position, direction, :run)
-    if position == 0 or position == recording.last_position() { return found }
-    found.push(position)
-  }
-}
 
 fn tally(source: Str, line: Int, condition: Str, watch: Str = "") -> Tally? {
   survey(recorded(source), [Breakpoint { line, condition, watch }]).tallies.get(line)

@@ -1,6 +1,6 @@
+import ../helpers/runs { recorded, with_newlines }
 import ../language/syntax { Operator }
 import ../model/programs { random_program }
-import ../running/statements { recorded }
 import ./breakpoints { Breakpoint, Tally, survey }
 
 test "an `and` or an `or` that's settled by its left side leaves its right side alone" {
@@ -50,7 +50,7 @@ fn is_allowed(condition: Str) -> Bool {
 test "a breakpoint with its own `if`'s condition is hit just when that's taken" (seed: Int) {
   source = random_program(seed)
   var breakpoints = List<Breakpoint>()
-  for index, text in source.replace("; ", "\n").lines() {
+  for index, text in with_newlines(source).lines() {
     if text.strip_prefix("if ") is some(condition) and is_allowed(condition) {
       breakpoints.push(Breakpoint { line: index + 1, condition })
     }

@@ -1,4 +1,6 @@
 // Where the breakpoints on the lines of b and c end up.
+import ../helpers/runs { with_newlines }
+
 fn after_edit(source: Str) -> Text {
   breakpoints = [Breakpoint { line: 2, condition: "b" }, Breakpoint { line: 3, condition: "c" }]
   var document = Document { source: "a = 1\nb = 2\nc = 3", breakpoints }
@@ -90,10 +92,10 @@ test "breakpoints follow their lines into any order" (ranks: [u8; 8]) {
   expect_breakpoints_to_follow(ranks.size, order.map(index => changed(:kept, "old{index}")))
 }
 
-// Where a breakpoint ends up. A semicolon stands for a new line.
+// Where a breakpoint ends up.
 fn new_line(before: Str, line: Int, after: Str) -> Int? {
-  var document = Document { source: before.replace("; ", "\n"), breakpoints: [Breakpoint { line }] }
-  document.rewrite(after.replace("; ", "\n"))
+  var document = Document { source: with_newlines(before), breakpoints: [Breakpoint { line }] }
+  document.rewrite(with_newlines(after))
   document.breakpoints.first()?.line
 }
 

@@ -1,27 +1,27 @@
 import ../cases/cases
-import ../running/statements { recorded }
+import ../helpers/runs { recorded }
 
-fn described(recording: Recording, readings: [Reading]) -> Text {
+fn labels_at_lines(recording: Recording, readings: [Reading]) -> Text {
   readings.map(reading => "{reading.label}@{recording.line_of(reading.write)}").join(" ")
 }
 
 test "an input is the write that was read, even if a call has since replaced it" {
   recording = recorded("def f(xs); xs[0] = 9; return 1; end; a = [5]; i = 0; x = a[i] + f(a)")
   explanation = explain(recording, recording.last_position() - 1, none)
-  expect described(recording, explanation.inputs) == "a[0]@5 f(a)@3"
-  expect described(recording, explanation.pickers) == "a@5 i@6"
+  expect labels_at_lines(recording, explanation.inputs) == "a[0]@5 f(a)@3"
+  expect labels_at_lines(recording, explanation.pickers) == "a@5 i@6"
 }
 
 test "a followed slot of a new list is fed by its own item alone" {
   recording = recorded("a = 1; b = 2; xs = [a, b]")
   slot = memory_at(recording, 4).origin(:slot(0, 1)) else panic("no slot")
-  expect described(recording, explain(recording, 3, :write(slot)).inputs) == "b@2"
-  expect described(recording, explain(recording, 3, none).inputs) == "a@1 b@2"
+  expect labels_at_lines(recording, explain(recording, 3, :write(slot)).inputs) == "b@2"
+  expect labels_at_lines(recording, explain(recording, 3, none).inputs) == "a@1 b@2"
 }
 
 test "a crash is fed by its clues" {
   recording = recorded("a = 1; b = 0; c = a / b")
-  expect described(recording, explain(recording, 4, none).inputs) == "b@2"
+  expect labels_at_lines(recording, explain(recording, 4, none).inputs) == "b@2"
 }
 
 test "each kind of crash has the clues that a chain would start from" {
@@ -35,7 +35,7 @@ test "each kind of crash has the clues that a chain would start from" {
     ("z = xs == i", "xs@1"),
   )
   recording = recorded("xs = []; i = 1; big = {Int.max_value()}; {line}")
-  expect described(recording, explain(recording, 5, none).inputs) == clues
+  expect labels_at_lines(recording, explain(recording, 5, none).inputs) == clues
 }
 
 test "every chain leads back in time, and every write is made by its own step" {
@@ -50,7 +50,7 @@ test "every chain leads back in time, and every write is made by its own step" {
 fn chain(recording: Recording, write: Int) -> Text {
   var links = List<Text>()
   for input in explain(recording, recording.ledger.writes[write].step, :write(write)).inputs {
-    (link, rest) = (described(recording, [input]), chain(recording, input.write))
+    (link, rest) = (labels_at_lines(recording, [input]), chain(recording, input.write))
     links.push(if rest.is_empty() { link } else { "{link}({rest})" })
   }
 
@@ -94,14 +94,14 @@ test "the side of an `and` or an `or` that wasn't run feeds nothing" {
 
 test "a followed line of output is fed by what it prints, and not by the rest of its step" {
   recording = recorded(`a = 1; xs = [5]; print("is", a, pop(xs))`)
-  expect described(recording, explain(recording, 3, :output(0)).inputs) == "a@1 xs[0]@2"
-  expect described(recording, explain(recording, 3, none).inputs) == "len(xs)@2 a@1 xs[0]@2"
+  expect labels_at_lines(recording, explain(recording, 3, :output(0)).inputs) == "a@1 xs[0]@2"
+  expect labels_at_lines(recording, explain(recording, 3, none).inputs) == "len(xs)@2 a@1 xs[0]@2"
 }
 
 test "a followed call is fed by its own arguments, and not by the rest of its step" {
   recording = recorded("def f(n, m); return n; end; a = 1; xs = [5]; x = pop(xs) + f(a, f(2, a))")
-  expect described(recording, explain(recording, 3, :call(1)).inputs) == "a@4"
-  expect described(recording, explain(recording, 5, :call(2)).inputs) == "a@4 f(2, 1)@2"
+  expect labels_at_lines(recording, explain(recording, 3, :call(1)).inputs) == "a@4"
+  expect labels_at_lines(recording, explain(recording, 5, :call(2)).inputs) == "a@4 f(2, 1)@2"
 }
 
 test "a call is given even if the run is cut off before its first line" {

@@ -1,7 +1,6 @@
-import ../language/parser { parse }
-import ../running/statements { recorded }
+import ../helpers/runs { parsed, recorded }
 
-fn described(recording: Recording, holders: [Holder]) -> Text {
+fn names_and_values(recording: Recording, holders: [Holder]) -> Text {
   holders
     .map(shown => {
       now = shown.origin.map(write => recording.ledger.writes[write].value.text()) else ""
@@ -14,14 +13,15 @@ fn described(recording: Recording, holders: [Holder]) -> Text {
 fn first_list(recording: Recording, position: Int) -> Text {
   var holders = slots(recording, position, 0, 9)
   if pushed_slot(recording, position, 0) is some(slot) { holders.push(slot) }
-  described(recording, holders)
+  names_and_values(recording, holders)
 }
 
 test "each frame has its own variables and line" {
   recording = recorded("def f(n); m = n * 2; if n > 1; f(n - 1); end; end; n = 9; f(2)")
   frames = stack(recording, 6)
-  expect frames.map(frame => "{frame.title}:{frame.line} {described(recording, frame.variables)}")
-    == ["f(1):2 n=1 m=>2", "f(2):4 n=2 m=4", "main program:8 n=9"]
+  expect frames.map(
+    frame => "{frame.title}:{frame.line} {names_and_values(recording, frame.variables)}"
+  ) == ["f(1):2 n=1 m=>2", "f(2):4 n=2 m=4", "main program:8 n=9"]
 }
 
 test "a list has the slots that it had at the time" {
@@ -44,7 +44,7 @@ test "a list is found once under all its names, even if it holds itself" {
 
 test "a name belongs to the innermost call of its line's function, if that has one" {
   source = "x = 1; def f(n); if n > 1; f(n - 1); end; end; f(2); def g(n); end"
-  (program, frames) = (parse(source.replace("; ", "\n")), stack(recorded(source), 5))
+  (program, frames) = (parsed(source), stack(recorded(source), 5))
   expect List.filled_by(9, index => frame_for_line(program, frames, index + 1)?.call else -1)
     == [0, 2, 2, 2, 2, 2, 0, -1, -1]
 }

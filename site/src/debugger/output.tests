@@ -1,4 +1,4 @@
-import ../running/statements { recorded }
+import ../helpers/runs { recorded }
 
 test "a list is shown as it was when it was printed" {
   recording = recorded(`a = [1, [true]]; print("a:", a); a[0] = 2; push(a, a); print(a, [])`)

@@ -1,30 +1,12 @@
-import ../language/parser { parse }
+import ../helpers/runs { charted, parsed, reason_text }
 import ../model/deciding { plain_deciders, plain_reason }
 import ../model/plain { plain_run }
 import ../model/programs { branching_program, random_program }
-import ../running/statements { record }
-
-pub fn charted(source: Str) -> (Recording, Flowchart) {
-  program = parse(source.replace("; ", "\n"))
-  (record(program), Flowchart(program))
-}
-
-// A test or a call, as in "6: line 4 true" or "1: line 8 f(2)", where the first number is its step.
-pub fn described(recording: Recording, lead: Lead) -> Text {
-  what: Text = match lead {
-    :write(id) => recording.ledger.writes[id].value.text()
-    :call(call) => recording.calls[call].title
-    :output(_) => panic("a line of output is never a reason")
-  }
-
-  position = lead.position(recording)
-  "{position}: line {recording.steps[position].line} {what}"
-}
 
 fn reasons(source: Str, positions: [Int]) -> List<Text> {
   (recording, chart) = charted(source)
   positions.map(
-    position => reason_for(recording, chart, position).map(lead => described(recording, lead))
+    position => reason_for(recording, chart, position).map(lead => reason_text(recording, lead))
       else "none"
   )
 }
@@ -70,7 +52,7 @@ test "a loop's last test isn't its own reason when the run is cut off just after
 test "each step has the model's reason, and no test that turned away is one" (seed: Int) {
   source = if each(true, false) { branching_program(seed) } else { random_program(seed) }
   (recording, chart) = charted(source)
-  (program, model) = (parse(source.replace("; ", "\n")), plain_run(source))
+  (program, model) = (parsed(source), plain_run(source))
   deciders = Map.of(program.runnable_lines.keys(), line => (line, plain_deciders(program, line)))
   expect recording.steps.size == model.pauses.size
   for position, step in recording.steps {

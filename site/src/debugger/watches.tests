@@ -1,8 +1,5 @@
-import ../running/statements { recorded }
-import ./breakpoints { Breakpoint, stops }
-
-pub const best_so_far =
-  "best = 0; for x in [3, 1, 7, 7, 2, 9, 4]; if x > best; best = x; end; end; print(best)"
+import ../helpers/runs { best_so_far, recorded, stops }
+import ./breakpoints { Breakpoint }
 
 // Where running stops, which has to be the same in both directions.
 fn stops_watching(source: Str, line: Int, watch: Str, condition: Str = "") -> List<Int> {

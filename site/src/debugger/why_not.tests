@@ -1,18 +1,17 @@
-import ../language/parser { parse }
+import ../helpers/runs { charted, parsed, reason_text, with_newlines }
 import ../model/deciding { plain_turning_step, plain_unreachable }
 import ../model/plain { plain_run }
 import ../model/programs { branching_program, random_program }
-import ./reasons { charted, described }
 
 // Each dimmed line with its answer, as in "4 <- 5: line 3 false" or "3 unreachable".
 fn answers(source: Str) -> List<Text> {
-  program = parse(source.replace("; ", "\n"))
+  program = parsed(source)
   (recording, chart) = charted(source)
   dimmed_lines(program, recording)
     .keys()
     .sorted()
     .map(line => match why_not(program, recording, chart, line) {
-      :turned_away(test) => "{line} <- {described(recording, :write(test))}"
+      :turned_away(test) => "{line} <- {reason_text(recording, :write(test))}"
       :excused(:never_called(name)) => "{line} {name} never called"
       :excused(:unreachable) => "{line} unreachable"
       :excused(:stopped_first) => "{line} stopped"
@@ -55,10 +54,10 @@ test "a test that never came out, or that was leading to the line, isn't followe
 test "the dimmed lines and their answers are the model's" (seed: Int) {
   source = if each(true, false) { branching_program(seed) } else { random_program(seed) }
   (recording, chart) = charted(source)
-  (program, model) = (parse(source.replace("; ", "\n")), plain_run(source))
+  (program, model) = (parsed(source), plain_run(source))
   (dimmed, unreachable) = (dimmed_lines(program, recording), plain_unreachable(program))
   var function: Text? = none
-  for index, text in source.split_text("; ").list() {
+  for index, text in with_newlines(source).lines() {
     line = index + 1
     if text.strip_prefix("def ") is some(heading) { function = Text(heading.cut('(').0) }
     if program.functions.any((_, other) => other.last_line == line) { function = none }

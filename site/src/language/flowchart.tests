@@ -1,10 +1,10 @@
+import ../helpers/runs { parsed }
 import ../model/deciding { plain_deciders }
 import ../model/programs { branching_program, random_program }
-import ./parser { parse }
 
 // Each line that some test decides, with those tests, as in "2<1 4<1,3".
 fn decided(source: Str) -> Text {
-  program = parse(source.replace("; ", "\n"))
+  program = parsed(source)
   chart = Flowchart(program)
   program.runnable_lines.keys()
     .sorted()
@@ -38,7 +38,7 @@ test "a return hands the rest of the function to its test, and skips the end" {
 
 test "each line has the model's deciders" (seed: Int) {
   source = if each(true, false) { branching_program(seed) } else { random_program(seed) }
-  program = parse(source.replace("; ", "\n"))
+  program = parsed(source)
   chart = Flowchart(program)
   for line in program.runnable_lines {
     expect chart.deciders(line).keys().sorted() == plain_deciders(program, line).keys().sorted()

@@ -1,6 +1,5 @@
 import ../debugger/output { printed_text }
-import ../running/statements { recorded }
-import ./parser { complaint }
+import ../helpers/runs { complaint, recorded }
 
 test "a shorthand assignment is spelled out" {
   symbol = each("+", "-", "*", "/", "%")

@@ -1,11 +1,7 @@
+import ../helpers/runs { complaint, with_newlines }
 import ../model/programs { random_program }
 import ./syntax { Operator }
 import ./tokens { tokenize }
-
-pub fn complaint(source: Str) -> Text {
-  _ = parse(source) catch error { return "{error.line}: {error.message}" }
-  "none"
-}
 
 test "an else-if is a branch inside a branch, with its own line" {
   inner = Statement {
@@ -56,7 +52,7 @@ const prints: List<Text> = ["print()", "print(1)", "print(n, [2])", `print("hi")
 const no_value = "print gives no value, so it needs a line of its own."
 
 test "print is refused in the same words in place of any number" (seed: Int, pick: u16, form: u8) {
-  var lines = random_program(seed).split_text("; ").list().map(line => tokenize(line))
+  var lines = with_newlines(random_program(seed)).lines().map(line => tokenize(line))
   var places = List<(Int, Int)>()
   for row, tokens in lines {
     for column, token in tokens {

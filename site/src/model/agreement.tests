@@ -3,8 +3,9 @@ import ../cases/cases
 import ../debugger/drawn_lists { lists_to_draw }
 import ../debugger/explanation { explain, shown_writes }
 import ../debugger/inspection { Holder, KnownList, lists_in_reach, memory_at, slots, stack }
+import ../helpers/runs { recorded }
 import ../history/recording { Recording }
-import ../running/statements { recorded, recorded_within }
+import ../running/statements { recorded_within }
 import ./plain { Made, Pause, PlainFrame, PlainList, Stamp, plain_run }
 import ./programs { random_program }
 

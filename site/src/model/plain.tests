@@ -1,9 +1,9 @@
 // A plain model of Pebble. It overwrites its variables and slots as an ordinary interpreter does,
 // and stamps each value as it's stored. It shares the parser with the real one, and nothing else
 // that computes.
+import ../helpers/runs { parsed }
 import ../history/steps { StepKind }
 import ../history/writes { Cell }
-import ../language/parser { parse }
 import ../language/syntax { Expression, Function, Operator, Statement }
 import ../language/values { Value }
 
@@ -60,7 +60,7 @@ data Crash {}
 type Exit = went_on | broke | continued | returned(Stamp?)
 
 pub fn plain_run(source: Str) -> PlainRun {
-  program = parse(source.replace("; ", "\n"))
+  program = parsed(source)
   var run = PlainRun { functions: program.functions }
   run.pause(:start, 0)
   _ = run.block(program.main) catch _ { run.has_crashed = true }

@@ -1,7 +1,7 @@
 // Writes random programs that use all of Pebble. Every function has the same few names, so
 // recursive calls share them, and each list soon goes by several.
 import random { Rng }
-import ../running/statements { recorded }
+import ../helpers/runs { recorded }
 
 // A capital letter stands for one of its forms, which may have capitals of their own. The `last`
 // forms end the nesting. A form that's listed twice is twice as likely.

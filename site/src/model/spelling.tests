@@ -1,5 +1,6 @@
 // The plain model shares the parser, so this checks that on the same random programs. Only one tree
 // both spells a program out and nests its operators by their ranks.
+import ../helpers/runs { with_newlines }
 import ../language/parser { parse }
 import ../language/syntax { Expression, PrintItem, Statement }
 import ./programs { random_program }
@@ -91,7 +92,7 @@ fn add_block(edit lines: List<Text>, block: [Statement]) {
 }
 
 test "a program's tree spells it out, line for line" (seed: Int) {
-  source = random_program(seed).replace("; ", "\n")
+  source = with_newlines(random_program(seed))
   program = parse(source)
   var lines = List<Text>()
   for name, function in program.functions {

@@ -2,9 +2,9 @@
 // remembers one value for each.
 import random
 import ../debugger/breakpoints { Breakpoint, survey }
+import ../helpers/runs { recorded, with_newlines }
 import ../language/line_reader { read_expression }
 import ../language/values { Value }
-import ../running/statements { recorded }
 import ./plain { Pause, PlainRun, plain_run }
 import ./programs { random_program }
 
@@ -55,7 +55,7 @@ fn plain_outcome(run: PlainRun, breakpoint: Breakpoint) -> Outcome {
 test "a breakpoint on every line stops and counts as the plain debugger's would" (seed: Int) {
   source = random_program(seed)
   var rng = random.new(seed), breakpoints = List<Breakpoint>()
-  for line in 1..=source.replace("; ", "\n").lines().size {
+  for line in 1..=with_newlines(source).lines().size {
     condition = conditions[rng.below(conditions.size)]
     breakpoints.push(Breakpoint { line, condition, watch: watches[rng.below(watches.size)] })
   }

@@ -1,10 +1,10 @@
 // Holds each write's working to the program's text and to its own arithmetic. These need no model,
 // so they can't share a model's view of what counts as an input.
 import ../debugger/conditions { Condition, evaluate }
+import ../helpers/runs { recorded, with_newlines }
 import ../history/writes { Write }
 import ../language/tokens { tokenize }
 import ../running/memory { Memory }
-import ../running/statements { recorded }
 import ./programs { random_program }
 
 fn constants(text: Str) -> List<Text> {
@@ -31,7 +31,7 @@ fn item_counts(line: Str) -> List<Int> {
 
 test "a chain ends only at a value that's written in its line" (seed: Int) {
   source = random_program(seed)
-  (recording, lines) = (recorded(source), source.split_text("; ").list())
+  (recording, lines) = (recorded(source), with_newlines(source).lines())
   for id, write in recording.ledger.writes {
     if not write.working.inputs().is_empty() { continue }
     line = lines[recording.line_of(id) - 1]

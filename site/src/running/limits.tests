@@ -1,7 +1,8 @@
 import ../debugger/output { printed_text }
+import ../helpers/runs { recorded }
 import ../history/recording { Recording }
 import ../model/programs { random_program }
-import ./statements { recorded, recorded_within }
+import ./statements { recorded_within }
 
 // The page can't know whether a program would have ended, so a cut-off has to allow for both.
 fn expect_cut_off(recording: Recording, limit: Str) {

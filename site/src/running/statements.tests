@@ -1,12 +1,10 @@
-import ../language/parser { parse }
+import ../helpers/runs { parsed, recorded }
 import ./machine { max_effort }
 
-// To keep these programs short, a semicolon stands for a new line.
-pub fn recorded(source: Str) -> Recording { record(parse(source.replace("; ", "\n"))) }
-
-// The same, for a run that has only a little effort left to spend.
+// The recording of a run that has only a little effort left to spend. It's here, and not in
+// helpers/, since it needs `run_main`.
 pub fn recorded_within(source: Str, effort: u16) -> Recording {
-  program = parse(source.replace("; ", "\n"))
+  program = parsed(source)
   var machine = Machine(program)
   machine.spend(max_effort - Int(effort))
   problem = run_main(edit machine, program.main)

@@ -1,6 +1,6 @@
 import test_tabs { BrowserTab, css, open_blank_tab, open_tab, wait }
 import ../app { lines_after, open_program, shown }
-import ../debugger/watches { best_so_far }
+import ../helpers/runs { best_so_far }
 import ./breakpoint_notice { notices }
 import ./editor { run_program }
 import ./layout { is_within }

@@ -1,12 +1,13 @@
 import random
 import test_tabs { BrowserTab, css, open_tab, wait }
 import ../app { shown }
+import ../helpers/runs { with_newlines }
 
 with test_tabs
 
 pub fn run_program(tab: BrowserTab, source: Str) {
   tab.click("Edit")
-  tab.type("Your program", source.replace("; ", "\n"))
+  tab.type("Your program", with_newlines(source))
   tab.click("Run it")
 }
 

@@ -1,5 +1,5 @@
 import ../debugger/output { printed_text }
-import ../running/statements { recorded }
+import ../helpers/runs { recorded }
 
 test "the guide's samples run as it says" {
   recording = recorded(lessons.map(((sample, _)) => sample).join("\n"))
