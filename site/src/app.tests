@@ -1,30 +1,7 @@
-import test_tabs { BrowserTab, css, open_tab }
-import ./cases/addresses { shared_address }
-import ./helpers/runs { with_newlines }
-import ./views/editor { run_program }
+import test_tabs { css, open_tab }
+import ./helpers/page { current_line, lines_after, run_program, shown }
 
 with test_tabs
-
-// Opens a link to a program, in which a semicolon stands for a new line.
-pub fn open_program(source: Str) -> BrowserTab {
-  open_tab("/#{shared_address(with_newlines(source))}")
-}
-
-// The number of the current line, or "" at the start and the end.
-pub fn current_line(tab: BrowserTab) -> Text {
-  tab.texts(css(".listing [aria-current] .gutter")).join("")
-}
-
-// Clicks each button in turn, and returns the lines that they go to.
-pub fn lines_after(tab: BrowserTab, buttons: [Str]) -> Text {
-  var lines = List<Text>()
-  for button in buttons {
-    tab.click(button)
-    lines.push(current_line(tab))
-  }
-
-  lines.join(" ")
-}
 
 test "stepping goes into, over and out of calls, in both directions" {
   tab = open_tab("/")
@@ -60,11 +37,6 @@ test "each button and its key go to their own place, from a step where all eight
       expect shown(tab, "#position b") == "{position}"
     }
   }
-}
-
-// The texts of the matching elements, without their spaces, joined by spaces.
-pub fn shown(tab: BrowserTab, selector: Str) -> Text {
-  tab.texts(css(selector)).map(text => text.replace(" ", "").replace("\n", "")).join(" ")
 }
 
 test "the stack, the lists and the output follow the position" {

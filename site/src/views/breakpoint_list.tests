@@ -1,8 +1,8 @@
 import test_tabs { BrowserTab, css, open_blank_tab, open_tab, wait }
-import ../app { lines_after, open_program, shown }
+import ../helpers/page {
+  lines_after, notices, open_program, run_program, shown, stops_of, watch_box,
+}
 import ../helpers/runs { best_so_far }
-import ./breakpoint_notice { notices }
-import ./editor { run_program }
 import ./layout { is_within }
 
 with test_tabs
@@ -44,23 +44,11 @@ test "a breakpoint is removed from the gutter or from the list" {
   expect lines_after(tab, ["Run back"]) == "2"
 }
 
-pub fn watch_box(line: Int) -> Text { "And this changed, for line {line}" }
-
 fn open_watching(source: Str, line: Int, watch: Str) -> BrowserTab {
   tab = open_program(source)
   tab.click("Breakpoint on line {line}")
   tab.type(watch_box(line), watch)
   tab
-}
-
-// Presses a button again and again, and returns the steps that it stops at before it's disabled.
-pub fn stops_of(tab: BrowserTab, button: Str) -> Text {
-  var stops = List<Text>()
-  loop {
-    tab.click(button)
-    if tab.is_disabled(button) { return stops.join(" ") }
-    stops.push(shown(tab, "#position b"))
-  }
 }
 
 test "the buttons, the counts and the timeline's marks follow a watched value" {

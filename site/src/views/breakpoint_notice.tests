@@ -1,13 +1,9 @@
 import test_tabs { BrowserTab, css, open_tab, wait }
-import ../app { open_program }
 import ../cases/addresses { case_at }
+import ../helpers/page { notices, open_program, run_program, watch_box }
 import ../language/tokens { tokenize }
-import ./breakpoint_list { watch_box }
-import ./editor { run_program }
 
 with test_tabs
-
-pub fn notices(tab: BrowserTab) -> List<Text> { tab.texts(css(".breakpoint-notice li")) }
 
 test "a deleted line's breakpoint is named, with what its boxes held" {
   set_time_limit(120s)

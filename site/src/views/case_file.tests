@@ -1,8 +1,6 @@
 import test_tabs { BrowserTab, css, open_tab }
-import ../app { current_line, open_program, shown }
 import ../cases/addresses { shared_address }
-import ./editor { run_program }
-import ./step { follow }
+import ../helpers/page { current_line, follow, open_program, run_program, shown }
 
 with test_tabs
 

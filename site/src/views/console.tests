@@ -1,6 +1,5 @@
 import test_tabs { css, open_tab }
-import ../app { current_line, open_program, shown }
-import ./editor { run_program }
+import ../helpers/page { current_line, open_program, run_program, shown }
 
 with test_tabs
 

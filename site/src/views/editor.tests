@@ -1,15 +1,8 @@
 import random
-import test_tabs { BrowserTab, css, open_tab, wait }
-import ../app { shown }
-import ../helpers/runs { with_newlines }
+import test_tabs { css, open_tab, wait }
+import ../helpers/page { run_program, shown }
 
 with test_tabs
-
-pub fn run_program(tab: BrowserTab, source: Str) {
-  tab.click("Edit")
-  tab.type("Your program", with_newlines(source))
-  tab.click("Run it")
-}
 
 test "a program with a mistake can't be run until it's mended" {
   tab = open_tab("/")

@@ -1,9 +1,8 @@
 import test_tabs { BrowserTab, css, open_tab }
-import ../app { current_line, open_program, shown }
+import ../helpers/page { current_line, open_program, run_program, shown }
 import ../language/values { Value }
 import ../model/plain { Pause, plain_run }
 import ../model/programs { random_program }
-import ./editor { run_program }
 
 with test_tabs
 

@@ -1,8 +1,5 @@
 import test_tabs { css, open_tab }
-import ../app { shown }
-import ./breakpoint_list { stops_of, watch_box }
-import ./editor { run_program }
-import ./reason { because }
+import ../helpers/page { because, run_program, shown, stops_of, watch_box }
 
 with test_tabs
 

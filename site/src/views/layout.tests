@@ -1,6 +1,6 @@
 import random
 import test_tabs { BrowserTab, css, open_tab }
-import ../app { open_program, shown }
+import ../helpers/page { open_program, shown }
 
 with test_tabs
 

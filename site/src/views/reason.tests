@@ -1,23 +1,11 @@
 import test_tabs { BrowserTab, css, open_tab }
-import ../app { current_line, open_program, shown }
-import ./editor { run_program }
-import ./step { follow }
+import ../helpers/page { because, follow, open_program, run_program, says_chain_ends, shown }
 
 with test_tabs
-
-// The current step, and what's said under "Ran because".
-pub fn because(tab: BrowserTab) -> Text {
-  said = tab.texts(css(".reason :is(.outcome, code, p)")).join(" | ")
-  "{shown(tab, "#position b")}: {said}"
-}
 
 fn follow_reason(tab: BrowserTab) -> Text {
   tab.click(css(".reason button"))
   because(tab)
-}
-
-pub fn says_chain_ends(tab: BrowserTab) -> Bool {
-  tab.has_text(css("#step"), "the chain ends here")
 }
 
 test "a wrong line of output is followed through two tests to the loop's bounds" {

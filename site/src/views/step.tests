@@ -1,13 +1,7 @@
 import test_tabs { BrowserTab, css, open_tab }
-import ../app { current_line, open_program, shown }
+import ../helpers/page { follow, open_program, shown }
 
 with test_tabs
-
-// Clicks a value in the working, and returns the line that it leads to and what happens there.
-pub fn follow(tab: BrowserTab, label: Str) -> Text {
-  tab.click(css(".working [aria-label='{label}']"))
-  "{current_line(tab)}: {tab.texts(css(".working h3")).join("; ")}"
-}
 
 test "a wrong total is followed all the way back to the mistake" {
   tab = open_tab("/")

@@ -1,5 +1,5 @@
 import test_tabs { css, open_tab }
-import ../app { current_line, shown }
+import ../helpers/page { current_line, shown }
 
 with test_tabs
 

@@ -1,7 +1,6 @@
 import test_tabs { BrowserTab, css, open_tab }
-import ../app { current_line, open_program, shown }
+import ../helpers/page { current_line, follow, open_program, shown }
 import ./layout { expect_row_and_working_in_sight }
-import ./step { follow }
 
 with test_tabs
 

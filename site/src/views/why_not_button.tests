@@ -1,8 +1,6 @@
 import test_tabs { BrowserTab, css, open_tab }
-import ../app { open_program, shown }
-import ./editor { run_program }
+import ../helpers/page { because, open_program, run_program, says_chain_ends, shown }
 import ./layout { expect_row_and_working_in_sight }
-import ./reason { because, says_chain_ends }
 
 with test_tabs
 
