@@ -3,7 +3,7 @@ import ../helpers/page {
   lines_after, notices, open_program, run_program, shown, stops_of, watch_box,
 }
 import ../helpers/runs { best_so_far }
-import ./layout { is_within }
+import ../helpers/sight { is_within }
 
 with test_tabs
 

@@ -1,6 +1,7 @@
 import random
 import test_tabs { BrowserTab, css, open_tab }
 import ../helpers/page { open_program, shown }
+import ../helpers/sight { Part, every_part, expect_in_sight, is_in_sight, is_within }
 
 with test_tabs
 
@@ -18,57 +19,40 @@ test "a long program scrolls to its current line" {
   expect tab.bounding_box(css("#gutter-41")).overlaps(tab.bounding_box(css(".listing")))
 }
 
-// Whether none of these boxes cuts off the part's top or bottom. Scrolling rounds to a pixel.
-pub fn is_within(tab: BrowserTab, part: Str, boxes: [Str]) -> Bool {
-  inner = tab.bounding_box(css(part))
-  boxes
-    .map(selector => tab.bounding_box(css(selector)))
-    .all(outer => inner.y > outer.y - 1.0 and inner.y + inner.height < outer.y + outer.height + 1.0)
-}
-
-// A working that `is_long` may leave no room for the reason or the row.
-pub fn expect_row_and_working_in_sight(tab: BrowserTab, is_long: Bool = false) {
-  for part in [".working h3", ".formula > :first-child"] {
-    expect is_within(tab, part, ["#workings", "#step", "main"])
-  }
-
-  expect_answer_in_sight(tab)
-  if is_long { return }
-  expect is_rest_in_sight(tab)
-  expect not tab.bounding_box(css(current_row)).overlaps(tab.bounding_box(css(".trail h2")))
-}
+// This much is in sight even of a working that leaves no room for the reason or the row.
+const top_of_working: List<Part> = [:heading, :first_term]
 
 test "the current row and its working are in sight, whatever the window and the way there" {
   set_time_limit(10m)
   (width, height) = each((1280, 800), (960, 640), (360, 700))
 
   // The second working is taller than the panel.
-  (padding, is_long) = each(("", false), (" + 0".repeat(100), true))
-  tab = open_program("s = 0; for i in 1 to 40; s = s + i{padding}; end; print(s)")
+  (terms, parts) = each((0, every_part), (100, top_of_working))
+  tab = open_program("s = 0; for i in 1 to 40; s = s + i{" + 0".repeat(terms)}; end; print(s)")
   tab.resize(width, height)
   input = css(".formula [aria-label^='s:']")
   tab.click("Printed: 820")
   for _ in 0..14 {
     tab.click(input)
-    expect_row_and_working_in_sight(tab, is_long: is_long)
+    expect_in_sight(tab, parts)
   }
 
   // These go to rows that the trail already has, at its top and then at its bottom.
   for button in ["Run", "Printed: 820"] { tab.click(button) }
-  expect_row_and_working_in_sight(tab, is_long: is_long)
+  expect_in_sight(tab, parts)
   tab.click(css(".trail li:last-child button"))
   for button in ["Edit", "Discard changes"] { tab.click(button) }
-  expect_row_and_working_in_sight(tab, is_long: is_long)
+  expect_in_sight(tab, parts)
 
   // A pane that shrinks has less room for the trail.
   if width >= 960 {
     for extra in [500, 0] { tab.resize(width, height + extra) }
-    expect_row_and_working_in_sight(tab, is_long: is_long)
+    expect_in_sight(tab, parts)
   }
 
   // The panels are drawn afresh in the other layout.
   tab.resize(if width < 960 { 1280 } else { 800 }, height)
-  expect_row_and_working_in_sight(tab, is_long: is_long)
+  expect_in_sight(tab, parts)
 }
 
 test "a line of output, a test and a call are each in sight, with their reason if it has room" {
@@ -81,22 +65,11 @@ test "a line of output, a test and a call are each in sight, with their reason i
   )
   tab.resize(width, height)
   tab.click("Why? Output line 1")
-  for is_long in [false, true, true] {
-    expect_row_and_working_in_sight(tab, is_long: is_long)
+  for parts in [every_part, top_of_working, top_of_working] {
+    expect_in_sight(tab, parts)
     expect not tab.overflows_horizontally(css("#step"))
     tab.click(css(".reason button"))
   }
-}
-
-const current_row = ".crumb[aria-current=true]"
-
-fn is_working_in_sight(tab: BrowserTab) -> Bool {
-  [".working h3", ".formula"].all(part => is_within(tab, part, ["#workings", "#step", "main"]))
-}
-
-fn is_rest_in_sight(tab: BrowserTab) -> Bool {
-  is_within(tab, ".reason", ["#step", "main"])
-    and is_within(tab, current_row, [".chains", "#step", "main"])
 }
 
 // Drags the divider under Output.
@@ -115,8 +88,7 @@ test "in a short window, a followed value's input is in sight" {
   tab.resize(width, height)
   tab.click("Printed: 255")
   expect tab.texts(css(".working h3")) == ["total(basket) returns 255"]
-  expect is_working_in_sight(tab)
-  if width >= 960 { expect is_rest_in_sight(tab) }
+  expect_in_sight(tab, if width >= 960 { every_part } else { [:heading, :formula] })
 }
 
 test "the current row stays in sight when the divider above it is dragged" {
@@ -127,24 +99,8 @@ test "the current row stays in sight when the divider above it is dragged" {
   top = tab.bounding_box(css("#step")).y
   drag_divider(tab, 100.0)
   expect tab.bounding_box(css("#step")).y == top + 100.0
-  expect shown(tab, current_row) == "s=171line3,inmainprogramstep37"
-  expect is_working_in_sight(tab) and is_rest_in_sight(tab)
-}
-
-// The trail's heading, a row of two lines, and the gaps between the working, the reason and those.
-const trail_and_gaps = 100.0
-
-// The working comes first, from its top, and whatever else has room is in sight too.
-fn expect_answer_in_sight(tab: BrowserTab) {
-  main = tab.bounding_box(css("main"))
-  room = if main.width < 960.0 { main.height } else { tab.bounding_box(css("#step")).height }
-  parts = tab.bounding_boxes(css("#workings > :is(p, .working)"))
-  working = parts[parts.size - 1].y + parts[parts.size - 1].height - parts[0].y
-  reason = tab.bounding_box(css(".reason")).height
-  expect is_within(tab, ".working h3", ["#workings", "#step", "main"])
-  if working + 4.0 <= room { expect is_working_in_sight(tab) }
-  if working + reason + 20.0 <= room { expect is_within(tab, ".reason", ["#step", "main"]) }
-  if working + reason + trail_and_gaps <= room { expect is_rest_in_sight(tab) }
+  expect shown(tab, Part.row.selector) == "s=171line3,inmainprogramstep37"
+  expect_in_sight(tab, every_part)
 }
 
 test "after any click, resize or drag, as much of the answer is in sight as has room" {
@@ -167,11 +123,11 @@ test "after any click, resize or drag, as much of the answer is in sight as has 
       )
       3 if has_panes =>
         tab.press_in(css("[role=separator][aria-label*=Program]"), ["home", "end"][rng.below(2)])
-      4 => tab.click(css(current_row))
+      4 => tab.click(css(Part.row.selector))
       else => tab.click(css(".formula [aria-label^='s:']"))
     }
 
-    expect_answer_in_sight(tab)
+    expect_in_sight(tab, [:heading])
   }
 }
 
@@ -181,9 +137,9 @@ test "what has no room can be scrolled to" {
   tab = open_program("a = 1; s = a{" + 0".repeat(100)}; print(s)")
   tab.resize(width, height)
   tab.click("Printed: 1")
-  expect not is_rest_in_sight(tab)
+  expect not is_in_sight(tab, :reason)
   tab.scroll_by(css(".working h3"), 0.0, 2000.0)
-  expect is_rest_in_sight(tab)
+  expect is_in_sight(tab, :reason) and is_in_sight(tab, :row)
 }
 
 test "on a phone, the keyboard doesn't scroll away from a breakpoint's box" {
@@ -197,5 +153,5 @@ test "on a phone, the keyboard doesn't scroll away from a breakpoint's box" {
   tab.resize(360, 500)
   tab.focus("Remove the breakpoint on line 9")
   tab.resize(360, 700)
-  expect is_within(tab, "#breakpoint-9", ["main"]) and not is_working_in_sight(tab)
+  expect is_within(tab, "#breakpoint-9", ["main"]) and not is_in_sight(tab, :heading)
 }

@@ -1,6 +1,6 @@
 import test_tabs { BrowserTab, css, open_tab }
 import ../helpers/page { current_line, follow, open_program, shown }
-import ./layout { expect_row_and_working_in_sight }
+import ../helpers/sight { every_part, expect_in_sight }
 
 with test_tabs
 
@@ -62,7 +62,7 @@ test "a loop's rows are all kept with their steps, and the last is in sight with
   tab.click("Printed: 820")
   for _ in 0..20 { tab.click(css(".formula [aria-label^='s:']")) }
   expect shown(tab, ".formula b") == "190 20"
-  expect_row_and_working_in_sight(tab)
+  expect_in_sight(tab, every_part)
   expect shown(tab, ".crumb[aria-current=true]") == "s=210line3,inmainprogramstep41"
 
   rounds = List.filled_by(21, row => 40 - row)

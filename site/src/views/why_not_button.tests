@@ -1,6 +1,6 @@
 import test_tabs { BrowserTab, css, open_tab }
 import ../helpers/page { because, open_program, run_program, says_chain_ends, shown }
-import ./layout { expect_row_and_working_in_sight }
+import ../helpers/sight { every_part, expect_in_sight }
 
 with test_tabs
 
@@ -70,7 +70,7 @@ test "on a phone, the test comes into sight, and the keyboard goes on from its i
   tab.resize(360, 700)
   for _ in 0..2 {
     tab.press_in("Why not? Line 33", "enter")
-    expect_row_and_working_in_sight(tab)
+    expect_in_sight(tab, every_part)
   }
 
   for key in ["tab", "enter"] { tab.press(key) }
