@@ -191,3 +191,24 @@ test "a breakpoint stays on its line when an identical one above it is mended" {
   expect stops_of(tab, "Run back") == "4" and stops_of(tab, "Run") == "4"
   expect notices(tab).is_empty()
 }
+
+test "spaces leave a box blank, and a comment or a print doesn't" {
+  set_time_limit(120s)
+  no_value = "Expected a value, but the line ends."
+  tab = open_watching("x = 1", 1, "  ")
+  tab.type("Condition for line 1", "  ")
+  expect tab.texts(css(".tally")) == ["1 hit in 1 visit"] and tab.count(css(".complaint")) == 0
+  expect shown(tab, ".conditional") == ""
+
+  tab.type("Condition for line 1", "# why")
+  tab.type(watch_box(1), "# why")
+  expect tab.texts(css(".tally")) == ["0 hits in 1 visit"] and shown(tab, ".conditional") == "1"
+  expect tab.texts(css(".complaint"))
+    == ["Condition. {no_value}", "“And this changed” box. {no_value}"]
+
+  tab.type("Condition for line 1", "")
+  tab.type(watch_box(1), "print(1)")
+  expect tab.texts(css(".complaint")) == [
+    "“And this changed” box. Skipped 1 visit: A breakpoint can use variables, slots and len(…), but can't make lists or call functions.",
+  ]
+}

@@ -63,6 +63,20 @@ test "the notice outlasts stepping, a discarded draft and a reload" {
   expect notices(tab) == [removal]
 }
 
+test "a notice that's already been saved still shows" {
+  tab = open_tab("/#own")
+  tab.store(
+    :local,
+    "hindsight",
+    `{"documents":{"own":{"source":"a = 1","draft":null,"breakpoints":[],"notice":`
+      + `[{"was":{"line":2,"condition":"","watch":""},"text":"b = 2","new_line":null},`
+      + `{"was":{"line":3,"condition":"","watch":"a"},"text":"a = 3","new_line":1}]}}}`,
+  )
+  tab.reload()
+  expect notices(tab)
+    == [removal, "The breakpoint on line 3, a = 3, is now on line 1. It watched a."]
+}
+
 type Ending = dismissed | edited | left
 
 test "the notice goes when it's dismissed, or another edit or program is run" {

@@ -1,5 +1,5 @@
 import test_tabs { BrowserTab, css, open_tab }
-import ../cases/addresses { shared_address }
+import ../cases/addresses { case_at, shared_address }
 import ../helpers/page { current_line, follow, open_program, run_program, shown }
 
 with test_tabs
@@ -95,6 +95,23 @@ test "the prime suspect's story leads to its mistake" {
   for _ in 0..2 { tab.click(css(".reason button")) }
   expect current_line(tab) == "4" and shown(tab, ".formula") == "d6+1<=n7"
   expect tab.count(css(".trail ol")) == 1
+}
+
+test "the last case gives its answer and a hint until it's mended, and then leads to your own" {
+  set_time_limit(120s)
+  tab = open_tab("/#prime")
+  expect tab.is_visible("It should have printed")
+  expect tab.texts(css("samp")) == ["9 is not prime 7 is prime"]
+  tab.click("Hint")
+  expect tab.is_visible(
+    "Every number divides itself. Where should the loop stop? Press Edit to mend it."
+  )
+  tab.press("escape")
+
+  run_program(tab, case_at("prime").source.replace("2 to n", "2 to n - 1"))
+  expect not tab.is_visible("It should have printed") and not tab.is_visible("Hint")
+  tab.click("Next program")
+  expect tab.texts(css(".case strong")) == ["Your own program"]
 }
 
 test "a shared link opens the same program in another browser" {

@@ -126,3 +126,19 @@ test "the editor says that print gives no value" {
     expect tab.texts(css(".verdict")) == [verdict] and tab.is_disabled("Run it")
   }
 }
+
+test "the editor refuses a function inside a block, or one that's called print" {
+  set_time_limit(120s)
+  tab = open_tab("/#own")
+  tab.click("Edit")
+  for (text, verdict) in [
+    (
+      "def f()\nx = 1\ndef g()\nend",
+      "Line 3: A function can't go inside a block. Is an “end” missing above?",
+    ),
+    ("def print(x)\nend", "Line 1: There's already a function called print."),
+  ] {
+    tab.type("Your program", text)
+    expect tab.texts(css(".verdict")) == [verdict]
+  }
+}

@@ -80,3 +80,9 @@ test "a list that This step shows is drawn however many others there are" {
   expect list_numbers(tab, ".known-list header") == List.filled_by(61, list => list)
   expect not tab.is_visible("Show more lists")
 }
+
+test "a list goes by five names at most, and one that's deep inside by its holder's number" {
+  tab = open_program("a = [[[7]]]; b = a; c = a; d = a; e = a; f = a")
+  expect tab.texts(css(".known-list header > *"))
+    == ["list 3", "a, b, c, d, e", "list 2", "a[0]", "list 1", "list 2[0]"]
+}

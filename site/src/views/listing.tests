@@ -1,5 +1,5 @@
 import test_tabs { css, open_tab }
-import ../helpers/page { current_line, shown }
+import ../helpers/page { current_line, open_program, shown }
 
 with test_tabs
 
@@ -26,4 +26,11 @@ test "in a recursion, a name in the program means the innermost call's variable"
   for button in ["Breakpoint on line 4", "Run back"] { tab.click(button) }
   tab.click(css(".listing li:nth-child(4) .variable"))
   expect current_line(tab) == "7" and shown(tab, ".running h3") == "ways(3)"
+}
+
+test "just the first three different inputs stand beside a line" {
+  tab = open_program("xs = [1, 2, 3, 4]; s = xs[0] + xs[0] + xs[1] + xs[2] + xs[3]")
+  tab.type("Timeline", "2")
+  expect tab.count(css(".formula .input-value")) == 5
+  expect shown(tab, ".listing li:first-child .chip") == "xs[0]1 xs[1]2 xs[2]3"
 }

@@ -76,3 +76,43 @@ test "such a call is given whatever else its step does, and a new list isn't den
   expect said_at(tab, 10) == [] and shown(tab, ".working h3") == "Thenewcall'snstartsas1"
   expect said_at(tab, 13) == ["This line is about to run."]
 }
+
+test "each step of a call that does nothing has its own sentence" {
+  set_time_limit(120s)
+  tab = open_program("def f(); end; f()")
+  for position, sentence in [
+    "Nothing has run yet. Press Step into to begin.",
+    "It calls f()",
+    "This line is about to run. It makes no new value.",
+    "Back from f()",
+  ] {
+    expect said_at(tab, position) == [sentence] and tab.count(css(".working")) == 0
+    expect tab.texts(css(".lists > *")) == ["No variable holds a list just now."]
+    if position == 2 {
+      expect tab.texts(css(".frame .note")) == ["No variables", "No variables"]
+    }
+  }
+}
+
+test "a followed call is given once, and without the call that has just come back" {
+  set_time_limit(120s)
+  tab = open_program("def f(); return 1; end; x = f() + f()")
+  expect said_at(tab, 3) == ["Back from f() with 1", "It calls f()"]
+  tab.type("Timeline", "4")
+  tab.click(css(".reason button"))
+  expect shown(tab, "#position b") == "3"
+  expect tab.texts(css("#workings > p"))
+    == ["It calls f()", "This comes straight from the program's text, so the chain ends here."]
+}
+
+test "a program that stops says why, with the values involved" {
+  tab = open_program("xs = []; i = 0; print(xs[i])")
+  expect tab.is_visible("xs has no slot 0. It's empty.")
+  expect shown(tab, ".problem .readings > *") == "Valuesinvolved i0 len(xs)0"
+}
+
+test "a push whose value is used stops the program, but has still pushed" {
+  tab = open_program("xs = []; y = push(xs, 5)")
+  expect tab.is_visible("push didn't return a value, so there's none to use.")
+  expect shown(tab, ".known-list :is(.badge, .holder b)") == "list1 5"
+}
