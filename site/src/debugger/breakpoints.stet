@@ -5,17 +5,16 @@ import ../history/recording { Recording }
 import ../history/steps { Step }
 import ../running/meaning { value_of }
 import ../running/memory { Memory }
-import ./conditions { Condition, evaluate }
+import ./boxes { Boxes, Entry, Sighting, look }
 import ./travel { Hits }
-import ./watches { Sighting, Watch, find_changes, has_changed, look, value_seen }
+import ./watches { find_changes, has_changed, value_seen }
 
 // It stops where its line begins, if its condition holds and the value in `watch` has changed.
 // Either may be blank, and then doesn't hold it back.
 pub data Breakpoint { key line: Int, condition: Text = "", watch: Text = "" }
 pub Breakpoint is Json
 
-// What a breakpoint's condition came to at one step.
-type Verdict = no_breakpoint | met | unmet | unknown(message: Text)
+fn Breakpoint.boxes(self) -> Boxes { Boxes { condition: Entry(@condition), watch: Entry(@watch) } }
 
 // What a complaint is about. A whole list has its own, so that another reason can't hide its
 // advice.
@@ -69,27 +68,41 @@ pub fn survey(recording: Recording, breakpoints: [Breakpoint]) -> Survey {
 
   // Nobody is stopped to look at a value that has been the same at every visit so far, or has none.
   claim every hit in result.hits.positions {
-    watch_on(recording.steps[hit].line, breakpoints) is :nothing
+    watch_on(recording.steps[hit].line, breakpoints) is :blank
       or has_had_another_value(recording, hit, watch_on(recording.steps[hit].line, breakpoints))
   }
 
-  (conditions, watches) = (conditions_by_line(breakpoints), watches_by_line(breakpoints))
-  verdicts = recording.steps.map(step => judge(step, recording.ledger, conditions))
-  sightings = recording.steps.map(step => look(step, recording.ledger, watches))
-  changes = find_changes(recording.steps, sightings)
+  by_line = boxes_by_line(breakpoints)
+  conditions = recording.steps.map(step => look(:condition, by_line, step, recording.ledger))
+  watches = recording.steps.map(step => look(:watch, by_line, step, recording.ledger))
+  changes = find_changes(recording.steps, watches)
   is_hit = List.filled_by(
     recording.steps.size,
-    position => verdicts[position] == :met
-      and (sightings[position] == :unwatched or changes[position]),
+    position => (conditions[position] is :blank | :seen(:truth(true)))
+      and (watches[position] == :blank or changes[position]),
   )
 
-  var tallies = first_tallies(conditions, watches)
+  var tallies = Map<Int, Tally>()
+  for line, boxes in by_line { tallies[line] = Tally(boxes) }
   for position, step in recording.steps {
-    if verdicts[position] == :no_breakpoint { continue }
-    tallies[step.line].add_visit(verdicts[position], sightings[position], is_hit[position])
+    if conditions[position] == :no_visit { continue }
+    tallies[step.line].add_visit(conditions[position], watches[position], is_hit[position])
   }
 
   Survey { hits: Hits(is_hit), tallies }
+}
+
+fn boxes_by_line(breakpoints: [Breakpoint]) -> Map<Int, Boxes> {
+  claim every line: Int {
+    match breakpoints.last_where(breakpoint => breakpoint.line == line) {
+      some(breakpoint) => result.get(line) is some(boxes)
+        and boxes.condition == Entry(breakpoint.condition)
+        and boxes.watch == Entry(breakpoint.watch)
+      none => not result.has(line)
+    }
+  }
+
+  Map.of(breakpoints, breakpoint => (breakpoint.line, breakpoint.boxes()))
 }
 
 spec fn always_stops(step: Step, breakpoints: [Breakpoint]) -> Bool {
@@ -105,22 +118,22 @@ spec fn always_stops(step: Step, breakpoints: [Breakpoint]) -> Bool {
 spec fn condition_allows(step: Step, ledger: Ledger, breakpoints: [Breakpoint]) -> Bool {
   step.kind == :line
     and breakpoints.last_where(breakpoint => breakpoint.line == step.line) is some(breakpoint)
-    and is_met(Condition(breakpoint.condition), step, ledger)
+    and is_met(Entry(breakpoint.condition), step, ledger)
 }
 
-spec fn watch_on(line: Int, breakpoints: [Breakpoint]) -> Watch {
-  breakpoint = breakpoints.last_where(other => other.line == line) else return :nothing
-  Watch(breakpoint.watch)
+spec fn watch_on(line: Int, breakpoints: [Breakpoint]) -> Entry {
+  breakpoint = breakpoints.last_where(other => other.line == line) else return :blank
+  Entry(breakpoint.watch)
 }
 
 spec fn watch_allows(recording: Recording, position: Int, breakpoints: [Breakpoint]) -> Bool {
   require 0 <= position < recording.steps.size
 
   watch = watch_on(recording.steps[position].line, breakpoints)
-  watch is :nothing or has_changed(watch, recording.steps, recording.ledger, position)
+  watch is :blank or has_changed(watch, recording.steps, recording.ledger, position)
 }
 
-spec fn has_had_another_value(recording: Recording, position: Int, watch: Watch) -> Bool {
+spec fn has_had_another_value(recording: Recording, position: Int, watch: Entry) -> Bool {
   require 0 <= position < recording.steps.size
 
   step = recording.steps[position]
@@ -131,75 +144,30 @@ spec fn has_had_another_value(recording: Recording, position: Int, watch: Watch)
   }
 }
 
-spec fn is_met(condition: Condition, step: Step, ledger: Ledger) -> Bool {
+spec fn is_met(condition: Entry, step: Step, ledger: Ledger) -> Bool {
   match condition {
-    :always => true
-    :invalid(_) => false
-    :test(expression) => {
+    :blank => true
+    :unreadable(_) => false
+    :expression(expression) => {
       value_of(expression, Memory { ledger, moment: step.moment }, step.call) is some(:truth(true))
     }
   }
 }
 
-fn conditions_by_line(breakpoints: [Breakpoint]) -> Map<Int, Condition> {
-  claim every line: Int {
-    match breakpoints.last_where(breakpoint => breakpoint.line == line) {
-      some(breakpoint) => result.get(line) == Condition(breakpoint.condition)
-      none => not result.has(line)
-    }
-  }
-
-  Map.of(breakpoints, breakpoint => (breakpoint.line, Condition(breakpoint.condition)))
+// A breakpoint's tally before any visit. Text that can't be read is complained of even then.
+fn Tally.new(boxes: Boxes) -> Tally {
+  var tally = Tally {}
+  if boxes.condition is :unreadable(reason) { tally.complaints[:condition] = Complaint { reason } }
+  if boxes.watch is :unreadable(reason) { tally.complaints[:watch] = Complaint { reason } }
+  tally
 }
 
-fn watches_by_line(breakpoints: [Breakpoint]) -> Map<Int, Watch> {
-  claim every line: Int {
-    (result.get(line) else Watch.nothing) == watch_on(line, breakpoints)
-  }
-
-  Map.of(breakpoints, breakpoint => (breakpoint.line, Watch(breakpoint.watch)))
-}
-
-fn judge(step: Step, ledger: Ledger, by_line: Map<Int, Condition>) -> Verdict {
-  claim if result == :met { step.kind == :line and by_line.has(step.line) }
-  claim if step.kind == :line and by_line.get(step.line) is some(:always) { result == :met }
-  claim if step.kind == :line and by_line.get(step.line) is some(condition) {
-    (result == :met) == is_met(condition, step, ledger)
-  }
-
-  if step.kind != :line { return :no_breakpoint }
-  match by_line.get(step.line) else return :no_breakpoint {
-    :always => :met
-    :invalid(_) => :unmet
-    :test(expression) => {
-      memory = Memory { ledger, moment: step.moment }
-      is_true = evaluate(expression, memory, step.call).is_true() catch problem {
-        return :unknown(problem.message)
-      }
-
-      if is_true { :met } else { :unmet }
-    }
-  }
-}
-
-// Each breakpoint's tally before any visit. Text that can't be read is complained of even then.
-fn first_tallies(conditions: Map<Int, Condition>, watches: Map<Int, Watch>) -> Map<Int, Tally> {
-  var tallies = Map<Int, Tally>()
-  for line, condition in conditions {
-    edit tally = tallies.get_or_insert(line, Tally {})
-    if condition is :invalid(reason) { tally.complaints[:condition] = Complaint { reason } }
-    if watches[line] is :invalid(reason) { tally.complaints[:watch] = Complaint { reason } }
-  }
-
-  tallies
-}
-
-fn Tally.add_visit(edit self, verdict: Verdict, sighting: Sighting, is_hit: Bool) {
+fn Tally.add_visit(edit self, condition: Sighting, watch: Sighting, is_hit: Bool) {
   @visits += 1
   if is_hit { @hits += 1 }
-  if verdict is :unknown(reason) { @add_skip(:condition, reason) }
-  if sighting is :unknown(reason) { @add_skip(:watch, reason) }
-  if sighting == :whole_list { @add_skip(:whole_list, whole_list_advice) }
+  if condition is :unknown(reason) { @add_skip(:condition, reason) }
+  if watch is :unknown(reason) { @add_skip(:watch, reason) }
+  if watch == :whole_list { @add_skip(:whole_list, whole_list_advice) }
 }
 
 fn Tally.add_skip(edit self, topic: Topic, reason: Str) {

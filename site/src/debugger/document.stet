@@ -1,5 +1,6 @@
 // A program with its breakpoints, as it's kept between visits.
 import json { Json }
+import ./boxes { BoxKind }
 import ./breakpoints { Breakpoint }
 import ./line_moves { Line, lines_of, moved_lines }
 
@@ -27,15 +28,13 @@ pub fn Document.toggle_breakpoint(edit self, line: Int) {
   }
 }
 
-pub fn Document.set_condition(edit self, line: Int, condition: Str) {
+pub fn Document.set_box(edit self, line: Int, kind: BoxKind, text: Str) {
   for edit breakpoint in @breakpoints {
-    if breakpoint.line == line { breakpoint.condition = condition }
-  }
-}
-
-pub fn Document.set_watch(edit self, line: Int, watch: Str) {
-  for edit breakpoint in @breakpoints {
-    if breakpoint.line == line { breakpoint.watch = watch }
+    if breakpoint.line != line { continue }
+    match kind {
+      :condition => breakpoint.condition = text
+      :watch => breakpoint.watch = text
+    }
   }
 }
 

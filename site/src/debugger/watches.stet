@@ -2,32 +2,21 @@
 // the order of the run, so they don't depend on the way that someone travels through it.
 import ../history/ledger { Ledger }
 import ../history/steps { Step }
-import ../language/line_reader { read_expression }
-import ../language/syntax { Expression }
 import ../language/values { Value }
 import ../running/meaning { value_of }
 import ../running/memory { Memory }
-import ./conditions { evaluate }
-
-pub type Watch = nothing | value(Expression) | invalid(message: Text)
-
-pub fn Watch.new(text: Str) -> Watch {
-  claim (result is :nothing) == text.is_blank()
-
-  if text.is_blank() { return :nothing }
-  Watch.value(read_expression(text)) catch error { :invalid(error.message) }
-}
+import ./boxes { Entry, Sighting }
 
 // The number or truth that a watch comes to as a step begins its line, if it comes to one.
-pub spec fn value_seen(watch: Watch, step: Step, ledger: Ledger) -> Value? {
-  (:value(expression), :line) = (watch, step.kind) else return none
+pub spec fn value_seen(watch: Entry, step: Step, ledger: Ledger) -> Value? {
+  (:expression(expression), :line) = (watch, step.kind) else return none
   value = try value_of(expression, Memory { ledger, moment: step.moment }, step.call)
   if value is :list(_) { none } else { value }
 }
 
 // Whether a watch has a value at a step, and had another the last time that it had one on that
 // line.
-pub spec fn has_changed(watch: Watch, steps: [Step], ledger: Ledger, position: Int) -> Bool {
+pub spec fn has_changed(watch: Entry, steps: [Step], ledger: Ledger, position: Int) -> Bool {
   require 0 <= position < steps.size
 
   line = steps[position].line
@@ -38,33 +27,6 @@ pub spec fn has_changed(watch: Watch, steps: [Step], ledger: Ledger, position: I
       and every between in earlier + 1..position {
         steps[between].line != line or value_seen(watch, steps[between], ledger) is none
       }
-  }
-}
-
-// What was seen at one step. A list is the same list whatever is in it, so it can't be watched.
-pub type Sighting = unwatched | unreadable | seen(Value) | whole_list | unknown(message: Text)
-
-// `by_line` has each breakpoint's watch.
-pub fn look(step: Step, ledger: Ledger, by_line: Map<Int, Watch>) -> Sighting {
-  spec watch = by_line.get(step.line) else Watch.nothing
-  claim (result == :unwatched) == (step.kind != :line or watch is :nothing)
-  claim match value_seen(watch, step, ledger) {
-    some(value) => result == :seen(value)
-    none => result is not :seen(_)
-  }
-
-  if step.kind != :line { return :unwatched }
-  match by_line.get(step.line) else return :unwatched {
-    :nothing => :unwatched
-    :invalid(_) => :unreadable
-    :value(expression) => {
-      memory = Memory { ledger, moment: step.moment }
-      value = evaluate(expression, memory, step.call).value catch problem {
-        return :unknown(problem.message)
-      }
-
-      if value is :list(_) { :whole_list } else { :seen(value) }
-    }
   }
 }
 

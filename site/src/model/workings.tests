@@ -1,6 +1,6 @@
 // Holds each write's working to the program's text and to its own arithmetic. These need no model,
 // so they can't share a model's view of what counts as an input.
-import ../debugger/conditions { Condition, evaluate }
+import ../debugger/boxes { Entry, evaluate }
 import ../helpers/runs { recorded, with_newlines }
 import ../history/writes { Write }
 import ../language/tokens { tokenize }
@@ -58,7 +58,7 @@ test "a working comes to its value from its inputs alone" (seed: Int) {
   ledger = recorded(random_program(seed)).ledger
   for write in ledger.writes {
     if write.value is :list(_) { continue }
-    expect Condition(filled_in(write, ledger.writes)) is :test(sum)
+    expect Entry(filled_in(write, ledger.writes)) is :expression(sum)
       and evaluate(sum, Memory { ledger, moment: 0 }, 0).value == write.value
   }
 }

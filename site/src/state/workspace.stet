@@ -4,6 +4,7 @@ import router
 import storage
 import ../cases/addresses { case_at }
 import ../cases/shared_work { SharedWork, shared_work }
+import ../debugger/boxes { BoxKind }
 import ../debugger/document { Document }
 import ../debugger/output { printed_text }
 import ../debugger/why_not { dimmed_lines }
@@ -52,9 +53,7 @@ fn change(make_change: pure fn(edit Document)) {
 
 pub fn toggle_breakpoint(line: Int) { change(it => it.toggle_breakpoint(line)) }
 
-pub fn set_condition(line: Int, condition: Str) { change(it => it.set_condition(line, condition)) }
-
-pub fn set_watch(line: Int, watch: Str) { change(it => it.set_watch(line, watch)) }
+pub fn set_box(line: Int, kind: BoxKind, text: Str) { change(it => it.set_box(line, kind, text)) }
 
 pub fn begin_editing() { @editing = @case.id }
 

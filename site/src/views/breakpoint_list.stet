@@ -33,7 +33,7 @@ view Row(breakpoint: Breakpoint) {
           name="Condition for line {line}"
           hint="always, or try i == 2"
           text={breakpoint.condition}
-          on.write={workspace.set_condition(line, value)}
+          on.write={workspace.set_box(line, :condition, value)}
         />
       </label>
       <label>
@@ -42,7 +42,7 @@ view Row(breakpoint: Breakpoint) {
           name="And this changed, for line {line}"
           hint="optional"
           text={breakpoint.watch}
-          on.write={workspace.set_watch(line, value)}
+          on.write={workspace.set_box(line, :watch, value)}
         />
       </label>
     </div>
