@@ -1,7 +1,8 @@
 import ../helpers/runs { recorded, with_newlines }
 import ../language/syntax { Operator }
 import ../model/programs { random_program }
-import ./breakpoints { Breakpoint, Tally, survey }
+import ./breakpoints { Breakpoint, survey }
+import ./tallies { Tally }
 
 test "an `and` or an `or` that's settled by its left side leaves its right side alone" {
   recording = recorded("xs = [1, 10]; for i in 0 to 2; print(i); end")

@@ -5,7 +5,8 @@ import ../history/recording { Recording }
 import ../history/steps { Step }
 import ../running/meaning { value_of }
 import ../running/memory { Memory }
-import ./boxes { Boxes, Entry, Sighting, look }
+import ./boxes { Boxes, Entry, look }
+import ./tallies { Tally, tally_visits }
 import ./travel { Hits }
 import ./watches { find_changes, has_changed, value_seen }
 
@@ -15,22 +16,6 @@ pub data Breakpoint { key line: Int, condition: Text = "", watch: Text = "" }
 pub Breakpoint is Json
 
 fn Breakpoint.boxes(self) -> Boxes { Boxes { condition: Entry(@condition), watch: Entry(@watch) } }
-
-// What a complaint is about. A whole list has its own, so that another reason can't hide its
-// advice.
-pub table Topic | box: Str {
-  condition     | "Condition"
-  watch         | "“And this changed” box"
-  whole_list    | "“And this changed” box"
-}
-
-const whole_list_advice = "This is a whole list. Watch a slot or len(…) instead."
-
-// `reason` is that of the first visit that was `skipped`, or else why a box's text can't be read.
-pub data Complaint { reason: Text, skipped: Int = 0 }
-
-// How one breakpoint fared.
-pub data Tally { visits: Int = 0, hits: Int = 0, complaints: Map<Topic, Complaint> = Map() }
 
 // `tallies` is keyed by line.
 pub data Survey { hits: Hits, tallies: Map<Int, Tally> }
@@ -82,13 +67,7 @@ pub fn survey(recording: Recording, breakpoints: [Breakpoint]) -> Survey {
       and (watches[position] == :blank or changes[position]),
   )
 
-  var tallies = Map<Int, Tally>()
-  for line, boxes in by_line { tallies[line] = Tally(boxes) }
-  for position, step in recording.steps {
-    if conditions[position] == :no_visit { continue }
-    tallies[step.line].add_visit(conditions[position], watches[position], is_hit[position])
-  }
-
+  tallies = tally_visits(by_line, recording.steps, conditions, watches, is_hit)
   Survey { hits: Hits(is_hit), tallies }
 }
 
@@ -152,24 +131,4 @@ spec fn is_met(condition: Entry, step: Step, ledger: Ledger) -> Bool {
       value_of(expression, Memory { ledger, moment: step.moment }, step.call) is some(:truth(true))
     }
   }
-}
-
-// A breakpoint's tally before any visit. Text that can't be read is complained of even then.
-fn Tally.new(boxes: Boxes) -> Tally {
-  var tally = Tally {}
-  if boxes.condition is :unreadable(reason) { tally.complaints[:condition] = Complaint { reason } }
-  if boxes.watch is :unreadable(reason) { tally.complaints[:watch] = Complaint { reason } }
-  tally
-}
-
-fn Tally.add_visit(edit self, condition: Sighting, watch: Sighting, is_hit: Bool) {
-  @visits += 1
-  if is_hit { @hits += 1 }
-  if condition is :unknown(reason) { @add_skip(:condition, reason) }
-  if watch is :unknown(reason) { @add_skip(:watch, reason) }
-  if watch == :whole_list { @add_skip(:whole_list, whole_list_advice) }
-}
-
-fn Tally.add_skip(edit self, topic: Topic, reason: Str) {
-  @complaints.get_or_insert(topic, Complaint { reason }).skipped += 1
 }

@@ -1,6 +1,7 @@
 // The breakpoints, each with its condition, the value that it watches and how often it's hit.
 import icons { Icon }
-import ../debugger/breakpoints { Breakpoint, Complaint, Topic }
+import ../debugger/breakpoints { Breakpoint }
+import ../debugger/tallies { Topic }
 import ../state/session
 import ../state/workspace
 
@@ -58,7 +59,7 @@ view Row(breakpoint: Breakpoint) {
     </button>
     for topic in Topic.all {
       complaint = tally.complaints.get(topic) else continue
-      <p class="complaint"><b>"{topic.box}."</b> " " <span>{wording(complaint)}</span></p>
+      <p class="complaint"><b>"{topic.box}."</b> " " <span>{complaint.text()}</span></p>
     }
   </li>
 }
@@ -73,9 +74,4 @@ view Field(name: Str, hint: Str, text: Str, on.write: Text) {
     value={text}
     on.input={on.write(value)}
   />
-}
-
-fn wording(complaint: Complaint) -> Text {
-  if complaint.skipped == 0 { return complaint.reason }
-  "Skipped {complaint.skipped.with_noun("visit", "visits")}: {complaint.reason}"
 }
