@@ -47,11 +47,9 @@ pub fn look(kind: BoxKind, by_line: Map<Int, Boxes>, step: Step, ledger: Ledger)
   claim (result == :blank) == (entry is some(:blank))
 
   // It sees just what the expression is worth, if that suits the box.
-  claim every value: Value {
-    (result == :seen(value))
-      == (entry is some(:expression(expression))
-        and value_of(expression, Memory { ledger, moment: step.moment }, step.call) == value
-        and suits(kind, value))
+  claim match suitable_value(kind, entry, step, ledger) {
+    some(value) => result == :seen(value)
+    none => result is not :seen(_)
   }
 
   if step.kind != :line { return :no_visit }
@@ -68,8 +66,11 @@ pub fn look(kind: BoxKind, by_line: Map<Int, Boxes>, step: Step, ledger: Ledger)
   }
 }
 
-spec fn suits(kind: BoxKind, value: Value) -> Bool {
-  if kind == :condition { value is :truth(_) } else { value is not :list(_) }
+spec fn suitable_value(kind: BoxKind, entry: Entry?, step: Step, ledger: Ledger) -> Value? {
+  some(:expression(expression)) = entry else return none
+  value = try value_of(expression, Memory { ledger, moment: step.moment }, step.call)
+  is_suitable = if kind == :condition { value is :truth(_) } else { value is not :list(_) }
+  if is_suitable { value } else { none }
 }
 
 // A condition has to be true or false. A list is the same list whatever is in it, so it can't be

@@ -21,20 +21,6 @@ fn Breakpoint.boxes(self) -> Boxes { Boxes { condition: Entry(@condition), watch
 pub data Survey { hits: Hits, tallies: Map<Int, Tally> }
 
 pub fn survey(recording: Recording, breakpoints: [Breakpoint]) -> Survey {
-  // A run can stop at any hit from either side, since none is at an end.
-  claim every hit in result.hits.positions { 0 < hit < recording.steps.size - 1 }
-
-  // A line that's resumed after a call isn't hit a second time.
-  claim every hit in result.hits.positions { recording.steps[hit].kind == :line }
-  claim every hit in result.hits.positions {
-    any breakpoint in breakpoints { breakpoint.line == recording.steps[hit].line }
-  }
-
-  // A breakpoint with both boxes blank is hit whenever its line begins.
-  claim every position in 0..recording.steps.size {
-    if always_stops(recording.steps[position], breakpoints) { result.hits.positions.has(position) }
-  }
-
   // A step is a hit exactly when it begins a line whose breakpoint's condition is true just then,
   // and whose watched value, if it has one, has changed.
   claim every position in 0..recording.steps.size {
@@ -42,6 +28,9 @@ pub fn survey(recording: Recording, breakpoints: [Breakpoint]) -> Survey {
       == (condition_allows(recording.steps[position], recording.ledger, breakpoints)
         and watch_allows(recording, position, breakpoints))
   }
+
+  // A run can stop at any hit from either side, since none is at an end.
+  claim every hit in result.hits.positions { 0 < hit < recording.steps.size - 1 }
 
   // Breakpoints that watch nothing, such as those saved long ago, go by their conditions alone.
   claim if breakpoints.all(breakpoint => breakpoint.watch.is_blank()) {
@@ -60,6 +49,13 @@ pub fn survey(recording: Recording, breakpoints: [Breakpoint]) -> Survey {
   by_line = boxes_by_line(breakpoints)
   conditions = recording.steps.map(step => look(:condition, by_line, step, recording.ledger))
   watches = recording.steps.map(step => look(:watch, by_line, step, recording.ledger))
+  prove every position, step in recording.steps {
+    match value_seen(watch_on(step.line, breakpoints), step, recording.ledger) {
+      some(value) => watches[position] == :seen(value)
+      none => watches[position] is not :seen(_)
+    }
+  }
+
   changes = find_changes(recording.steps, watches)
   is_hit = List.filled_by(
     recording.steps.size,
@@ -82,15 +78,6 @@ fn boxes_by_line(breakpoints: [Breakpoint]) -> Map<Int, Boxes> {
   }
 
   Map.of(breakpoints, breakpoint => (breakpoint.line, breakpoint.boxes()))
-}
-
-spec fn always_stops(step: Step, breakpoints: [Breakpoint]) -> Bool {
-  step.kind == :line
-    and breakpoints.any(breakpoint => breakpoint.line == step.line)
-    and breakpoints.all(
-      breakpoint => breakpoint.line != step.line
-        or (breakpoint.condition.is_blank() and breakpoint.watch.is_blank())
-    )
 }
 
 // The page gives a line one breakpoint at most. If it were given several, the last would count.
