@@ -82,43 +82,3 @@ pub fn distinct(readings: [Reading]) -> List<Reading> {
   for reading in readings { _ = first.get_or_insert(reading.write, reading) }
   first.values()
 }
-
-// At a step that resumes a line, this says which call has just come back.
-pub fn returned_call(recording: Recording, position: Int) -> Int? {
-  if recording.steps[position].kind == :resume { recording.steps[position - 1].call } else { none }
-}
-
-// Whether "This step" may say that it makes no new value.
-pub fn makes_nothing(recording: Recording, position: Int) -> Bool {
-  require 0 <= position < recording.steps.size - 1
-  claim result
-    == (not recording.calls.any(call => call.calling_step == position)
-      and not recording.ledger.writes.any(write => write.step == position))
-
-  (first, end) = (memory_at(recording, position).moment, memory_after(recording, position).moment)
-  prove if first < end { recording.ledger.writes[first].step == position }
-  first == end and call_made(recording, position) is none
-}
-
-// The call that a step makes, if its arguments' workings aren't there to show it.
-pub fn bare_call(recording: Recording, position: Int) -> Int? {
-  call = try call_made(recording, position)
-  if Lead.call(call).writes(recording).is_empty() { call } else { none }
-}
-
-fn call_made(recording: Recording, position: Int) -> Int? {
-  recording.calls.find_where(call => call.calling_step == position)
-}
-
-// The writes whose values "This step" shows.
-pub fn shown_writes(recording: Recording, position: Int, followed: Lead?) -> List<Int> {
-  Explanation { writes, inputs, pickers } = explain(recording, position, followed)
-  var shown = writes + (inputs + pickers).map(reading => reading.write)
-  if followed is none
-      and returned_call(recording, position) is some(call)
-      and memory_at(recording, position).origin(:returned(call)) is some(answer) {
-    shown.insert(0, answer)
-  }
-
-  shown
-}

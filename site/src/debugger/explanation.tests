@@ -103,11 +103,3 @@ test "a followed call is fed by its own arguments, and not by the rest of its st
   expect labels_at_lines(recording, explain(recording, 3, :call(1)).inputs) == "a@4"
   expect labels_at_lines(recording, explain(recording, 5, :call(2)).inputs) == "a@4 f(2, 1)@2"
 }
-
-test "a call is given even if the run is cut off before its first line" {
-  recording = recorded("def f(); end; x = 0; x = 1; while true; f(); end")
-  last = recording.last_position() - 1
-  expect recording.steps[last].line == 6 and recording.steps[last].kind == :line
-  expect bare_call(recording, last) == recording.calls.size - 1
-  expect not makes_nothing(recording, last)
-}

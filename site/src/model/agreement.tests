@@ -1,8 +1,9 @@
 // Compares the recordings of random programs with the plain model's runs.
 import ../cases/cases
 import ../debugger/drawn_lists { lists_to_draw }
-import ../debugger/explanation { explain, shown_writes }
+import ../debugger/explanation { explain }
 import ../debugger/inspection { Holder, KnownList, lists_in_reach, memory_at, slots, stack }
+import ../debugger/narration { narrate }
 import ../helpers/runs { recorded }
 import ../history/recording { Recording }
 import ../running/statements { recorded_within }
@@ -92,7 +93,7 @@ test "a step's lists are drawn once each, as the model has them, named if in rea
   source = random_program(seed)
   (recording, limit) = (recorded(source), Int(drawn_limit) % 16)
   for position, pause in plain_run(source).pauses {
-    shown = shown_writes(recording, position, none)
+    shown = narrate(recording, position, none, none).shown_writes(recording)
     values = shown.map(write => recording.ledger.writes[write].value)
     in_reach = pause.lists_from(pause.variable_values())
     expected = pause.lists_from(values + pause.variable_values())

@@ -3,6 +3,7 @@ import ../debugger/breakpoints
 import ../debugger/explanation { explain }
 import ../debugger/inspection
 import ../debugger/leads { Lead }
+import ../debugger/narration { narrate }
 import ../debugger/reasons { reason_for }
 import ../debugger/trail { Hop, Trail }
 import ../debugger/travel { Direction, Stride, destination }
@@ -38,6 +39,7 @@ pub live step = workspace.recording.steps[@position]
 pub live frames = inspection.stack(workspace.recording, @position)
 pub live explanation = explain(workspace.recording, @position, @followed)
 pub live reason = reason_for(workspace.recording, workspace.chart, @position)
+pub live narration = narrate(workspace.recording, @position, @followed, @reason)
 pub live survey = breakpoints.survey(workspace.recording, workspace.breakpoints)
 
 pub fn can_travel(direction: Direction, stride: Stride) -> Bool {

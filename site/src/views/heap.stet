@@ -1,6 +1,5 @@
 // The lists, which are drawn apart from the stack because several variables can share one.
 import ../debugger/drawn_lists { lists_to_draw }
-import ../debugger/explanation { shown_writes }
 import ../debugger/inspection { KnownList }
 import ../state/session
 import ../state/workspace
@@ -11,7 +10,7 @@ const batch = 40
 
 pub view ListsPanel() {
   var limit = batch
-  live shown = shown_writes(workspace.recording, session.position, session.followed)
+  live shown = session.narration.shown_writes(workspace.recording)
   live drawn = lists_to_draw(workspace.recording, session.position, session.frames, @shown, @limit)
 
   <section class="panel" aria-label="Lists">

@@ -1,6 +1,6 @@
-// Shows the working of the current step, with each value that feeds it ready to be followed.
-import ../debugger/explanation { bare_call, distinct, makes_nothing, returned_call }
-import ../debugger/inspection { memory_at }
+// Draws the current step's narration, with each value that feeds it ready to be followed.
+import ../debugger/explanation { distinct }
+import ../debugger/narration { Remark }
 import ../debugger/output { line_text }
 import ../history/writes { Reading, Write }
 import ../state/session
@@ -8,8 +8,6 @@ import ../state/workspace
 import ./chips { Chip, ValueText }
 import ./reason { RanBecause }
 import ./trail_list { TrailList }
-
-live call_without_workings = bare_call(workspace.recording, session.position)
 
 pub view StepPanel() {
   <section class="panel" id="step" aria-label="This step" tabindex="-1">
@@ -23,82 +21,57 @@ pub view StepPanel() {
     </header>
     <div class="panel-body step" id="workings">
       <div id="top-of-workings"></div>
-      match session.step.kind {
-        :start => <p class="lead">"Nothing has run yet. Press Step into to begin."</p>
-        :finish => <Ending/>
-        :line | :resume => {
-          <Heading/>
-          for write in session.explanation.writes { <Working id={write}/> }
-          if session.followed is none and @call_without_workings is some(made) {
-            <p class="lead">"It calls " <code>{workspace.recording.calls[made].title}</code></p>
-          }
-          if session.followed is some(:call(_) | :output(_)) { <DeadEnd/> }
-        }
-      }
+      <RemarkView remark={session.narration.above}/>
+      for write in session.narration.workings { <Working id={write}/> }
+      <RemarkView remark={session.narration.below}/>
     </div>
     <RanBecause/>
     <TrailList/>
   </section>
 }
 
-// What the workings alone don't say.
-view Heading() {
-  match session.followed {
-    none => if returned_call(workspace.recording, session.position) is some(call) {
-      <Returned call={call}/>
-    } else if makes_nothing(workspace.recording, session.position) {
-      <p class="lead">"This line is about to run. It makes no new value."</p>
-    } else if session.explanation.writes.is_empty() and @call_without_workings is none {
-      <p class="lead">"This line is about to run."</p>
-    }
-    some(:call(call)) => <p class="heading">
-      "It calls " <code>{workspace.recording.calls[call].title}</code>
-    </p>
-    some(:output(index)) => <p class="heading">
-      "It prints the line "
-      <code>"“{line_text(workspace.recording, workspace.recording.output[index])}”"</code>
-    </p>
-    some(:write(_)) => {}
-  }
-}
+view RemarkView(remark: Remark?) {
+  said = remark else return
 
-// Says so if nothing fed what's being followed. Its step's reason may still lead on.
-view DeadEnd() {
-  if not session.explanation.inputs.is_empty() { return }
-  <p class="note">
-    "This comes straight from the program's text"
-    if session.reason is none { ", so the chain ends here." } else { "." }
-  </p>
-}
-
-view Ending() {
-  if workspace.recording.problem is some(problem) {
-    <div class="working problem">
+  match said {
+    :not_begun => <p class="lead">"Nothing has run yet. Press Step into to begin."</p>
+    :finished => <Finished/>
+    :stopped(problem) => <div class="working problem">
       <h3>"The program stopped here"</h3>
       <p>{problem.message}</p>
       <Readings title="Values involved" readings={problem.clues}/>
     </div>
-  } else {
-    <p class="lead">"The program has finished, and every step was recorded."</p>
-    if not workspace.is_solved and workspace.case.expected is some(lines) {
-      <div class="working">
-        <p class="note">"It should have printed"</p><samp>{lines.join("\n")}</samp>
-      </div>
-    }
-    <p class="note">
-      "Click any boxed value to travel back to the line that made it. Or go backward with the buttons below."
+    :back_from(call, answer) => <p class="returned">
+      "Back from " <code>{workspace.recording.calls[call].title}</code>
+      if answer is some(write) {
+        " with " <Chip write={write} label="Returned" placing={:hidden}/>
+      }
+    </p>
+    :makes_nothing => <p class="lead">"This line is about to run. It makes no new value."</p>
+    :about_to_run => <p class="lead">"This line is about to run."</p>
+    :calls(call) => <p class={if session.followed is none { "lead" } else { "heading" }}>
+      "It calls " <code>{workspace.recording.calls[call].title}</code>
+    </p>
+    :prints(index) => <p class="heading">
+      "It prints the line "
+      <code>"“{line_text(workspace.recording, workspace.recording.output[index])}”"</code>
+    </p>
+    :from_text(ends_chain) => <p class="note">
+      "This comes straight from the program's text"
+      if ends_chain { ", so the chain ends here." } else { "." }
     </p>
   }
 }
 
-view Returned(call: Int) {
-  title = workspace.recording.calls[call].title
-
-  <p class="returned">
-    "Back from " <code>{title}</code>
-    if memory_at(workspace.recording, session.position).origin(:returned(call)) is some(write) {
-      " with " <Chip write={write} label="Returned" placing={:hidden}/>
-    }
+view Finished() {
+  <p class="lead">"The program has finished, and every step was recorded."</p>
+  if not workspace.is_solved and workspace.case.expected is some(lines) {
+    <div class="working">
+      <p class="note">"It should have printed"</p><samp>{lines.join("\n")}</samp>
+    </div>
+  }
+  <p class="note">
+    "Click any boxed value to travel back to the line that made it. Or go backward with the buttons below."
   </p>
 }
 
@@ -116,7 +89,7 @@ view Working(id: Int) {
       }
     </p>
     <Readings title="Looked up with" readings={write.working.pickers}/>
-    if session.followed == :write(id) { <DeadEnd/> }
+    <RemarkView remark={session.narration.inside}/>
   </div>
 }
 
