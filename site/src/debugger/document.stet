@@ -2,7 +2,8 @@
 import json { Json }
 import ./boxes { BoxKind }
 import ./breakpoints { Breakpoint }
-import ./line_moves { Line, lines_of, moved_lines }
+import ./line_moves { moved_lines }
+import ./lines { Line, lines_of }
 
 // A breakpoint that an edit removed, or may have put on other code. `was` and its line's `text` are
 // from before the edit.

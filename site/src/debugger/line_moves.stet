@@ -1,31 +1,8 @@
 // Works out which line became which when a program is edited. The program's parts are its main
 // program and each of its functions.
-import diff
-import ../language/parser { parse }
-import ../language/syntax { Program }
+import ./line_guesses { guessed_moves }
+import ./lines { Line, add_moves, are_between }
 
-// `text` has no indentation, and `function` is none in the main program.
-pub data Line { number: Int, text: Text, can_run: Bool, function: Text? }
-
-pub fn lines_of(source: Str) -> List<Line> {
-  claim result.size == source.lines().size and every index, line in result {
-    line.number == index + 1 and line.text == source.lines()[index].trim()
-  }
-
-  program = parse(source) catch _ { Program {} }
-  var lines = List<Line>()
-  for index, text in source.lines() {
-    number = index + 1
-    lines.push(Line {
-      number,
-      text: text.trim(),
-      can_run: program.runnable_lines.has(number),
-      function: program.function_at(number),
-    })
-  }
-
-  lines
-}
 
 // Maps each old line to the new one that it became, if there's one.
 pub fn moved_lines(before: [Line], after: [Line]) -> Map<Line, Line> {
@@ -76,14 +53,6 @@ pub fn moved_lines(before: [Line], after: [Line]) -> Map<Line, Line> {
   }
 
   moves
-}
-
-fn add_moves(edit moves: Map<Line, Line>, more: Map<Line, Line>) {
-  claim every from: Line {
-    moves.get(from) == if more.has(from) { more.get(from) } else { (old moves).get(from) }
-  }
-
-  for from, to in more { moves[from] = to }
 }
 
 // A stray can take a line from one that only resembles it, as when a body is pasted over its call.
@@ -167,62 +136,6 @@ fn unchanged_ends(before: [Line], after: [Line]) -> Map<Line, Line> {
   }
 
   moves
-}
-
-// The lines that could run and went from one place in a program, and those that came there.
-data Replacement { removed: List<Line> = [], added: List<Line> = [] }
-
-// This goes by the lines' text alone, so it can be wrong.
-fn guessed_moves(before: [Line], after: [Line]) -> Map<Line, Line> {
-  claim are_between(result, before, after)
-
-  var moves = Map<Line, Line>(), replacements: List<Replacement> = [Replacement {}]
-  for change in diff.items(before.map(line => line.text), after.map(line => line.text)) {
-    invariant are_between(moves, before, after)
-    invariant every replacement in replacements {
-      replacement.removed.all(line => before.has(line))
-        and replacement.added.all(line => after.has(line))
-    }
-
-    last = replacements.size - 1
-    match change {
-      :removed(from) => if before[from].can_run { replacements[last].removed.push(before[from]) }
-      :added(to) => if after[to].can_run { replacements[last].added.push(after[to]) }
-      :same(from, to) => {
-        moves[before[from]] = after[to]
-        replacements.push(Replacement {})
-      }
-    }
-  }
-
-  // A line that turns up unchanged in another place was cut and pasted.
-  var unclaimed = replacements.flat_map(replacement => replacement.added)
-  for line in replacements.flat_map(replacement => replacement.removed) {
-    invariant are_between(moves, before, after) and unclaimed.all(other => after.has(other))
-
-    index = unclaimed.find_where(other => other.text == line.text) else continue
-    moves[line] = unclaimed.remove(index)
-  }
-
-  // Any other was edited into whichever line in its place is most like it.
-  for replacement in replacements {
-    invariant are_between(moves, before, after)
-
-    removed = replacement.removed.filter(line => not moves.has(line))
-    added = replacement.added.filter(line => unclaimed.has(line))
-    for (from, to) in diff.pair_lines(removed, added, line => line.text.bytes) {
-      invariant are_between(moves, before, after)
-
-      moves[removed[from]] = added[to]
-    }
-  }
-
-  moves
-}
-
-// Whether each move is from one of `before` to one of `after`.
-spec fn are_between(moves: Map<Line, Line>, before: [Line], after: [Line]) -> Bool {
-  every from, to in moves { before.has(from) and after.has(to) }
 }
 
 spec fn part_keeps_ends(
