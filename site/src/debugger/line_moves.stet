@@ -1,8 +1,15 @@
-// Works out which line became which when a program is edited. The program's parts are its main
-// program and each of its functions.
+// Works out which line became which when a program is edited. The program's *parts* are its main
+// program and each of its functions. There are four rounds, and the first three stay within a part
+// that remains. Each of those pairs up some of the lines that are still left:
+//
+// 1. Lines above the part's first change, and below its last, keep their places.
+// 2. So do those that would, if it had no blank lines or comments.
+// 3. The rest are guessed from their text.
+// 4. *Strays* are the lines of a function whose name has gone. It may have been renamed, or they
+//    may have been put anywhere, so they're guessed from the text of the whole program.
+import ./line_ends { are_in_order, keeps_ends, unchanged_ends }
 import ./line_guesses { guessed_moves }
 import ./lines { Line, add_moves, are_between }
-
 
 // Maps each old line to the new one that it became, if there's one.
 pub fn moved_lines(before: [Line], after: [Line]) -> Map<Line, Line> {
@@ -18,8 +25,31 @@ pub fn moved_lines(before: [Line], after: [Line]) -> Map<Line, Line> {
   // In each part, the lines above its first change and below its last keep their places.
   claim every part: Text? { part_keeps_ends(result, part, before, after) }
 
-  var parts = Set.of(after.map(line => line.function)), moves = Map<Line, Line>()
+  parts = parts_of(after)
+  var moves = moves_within_parts(parts, before, after)
+  spec earlier = moves
+  add_strays(edit moves, stray_moves(parts, before, after))
+
+  prove every part: Text? { part_keeps_ends(moves, part, before, after) } by {
+    still_keeps_ends(earlier, moves, part, before, after)
+  }
+
+  moves
+}
+
+// A part goes by its function's name. The main program is none, and is there even with no lines.
+fn parts_of(lines: [Line]) -> Set<Text?> {
+  var parts = Set.of(lines.map(line => line.function))
   parts.add(none)
+  parts
+}
+
+fn moves_within_parts(parts: Set<Text?>, before: [Line], after: [Line]) -> Map<Line, Line> {
+  claim are_between(result, before, after)
+  claim every from, to in result { to.function == from.function }
+  claim every part in parts { part_keeps_ends(result, part, before, after) }
+
+  var moves = Map<Line, Line>()
   for part in parts {
     // No move so far leaves its part, and the parts that are done keep their ends.
     invariant are_between(moves, before, after)
@@ -29,7 +59,7 @@ pub fn moved_lines(before: [Line], after: [Line]) -> Map<Line, Line> {
     }
 
     spec earlier = moves
-    within = moved_within(lines_in(part, before), lines_in(part, after))
+    within = moves_within(lines_in(part, before), lines_in(part, after))
     prove every from, _ in within { from.function == part }
     add_moves(edit moves, within)
 
@@ -42,20 +72,51 @@ pub fn moved_lines(before: [Line], after: [Line]) -> Map<Line, Line> {
     }
   }
 
-  // A function that has gone may have been renamed, or its lines may have been put anywhere.
-  has_strays = before.any(line => not parts.has(line.function))
-  var strays = if has_strays { guessed_moves(before, after) } else { Map<Line, Line>() }
-  strays.retain((from, _) => not parts.has(from.function))
-  spec earlier = moves
-  add_strays(edit moves, strays)
-  prove every part: Text? { part_keeps_ends(moves, part, before, after) } by {
-    still_keeps_ends(earlier, moves, part, before, after)
-  }
-
   moves
 }
 
-// A stray can take a line from one that only resembles it, as when a body is pasted over its call.
+// Rounds 1 to 3, on the lines of one part.
+fn moves_within(before: [Line], after: [Line]) -> Map<Line, Line> {
+  claim are_between(result, before, after)
+  claim if are_in_order(before) { keeps_ends(result, before, after) }
+
+  var moves = unchanged_ends(before, after)
+  spec ends = moves
+  add_moves(edit moves, unchanged_code(before, after, moves))
+  add_moves(edit moves, guessed_rest(before, after, moves))
+
+  prove every from, to in ends { moves.get(from) == to }
+  moves
+}
+
+// Round 2. Blank lines and comments come and go with the functions that they stand between, which
+// mustn't count as changing the main program.
+fn unchanged_code(before: [Line], after: [Line], earlier: Map<Line, Line>) -> Map<Line, Line> {
+  claim are_between(result, before, after) and every from, _ in result { not earlier.has(from) }
+
+  (old_code, new_code) = unpaired(before.filter(has_code), after.filter(has_code), earlier)
+  unchanged_ends(old_code, new_code)
+}
+
+// Round 3.
+fn guessed_rest(before: [Line], after: [Line], earlier: Map<Line, Line>) -> Map<Line, Line> {
+  claim are_between(result, before, after) and every from, _ in result { not earlier.has(from) }
+
+  (old_rest, new_rest) = unpaired(before, after, earlier)
+  guessed_moves(old_rest, new_rest)
+}
+
+// Round 4. `parts` are those that remain.
+fn stray_moves(parts: Set<Text?>, before: [Line], after: [Line]) -> Map<Line, Line> {
+  if before.all(line => parts.has(line.function)) { return Map() }
+  var strays = guessed_moves(before, after)
+  strays.retain((from, _) => not parts.has(from.function))
+  strays
+}
+
+// A stray may want a line that an earlier round gave to another. The other keeps it if its text is
+// the very same. If it only resembles it, as when a body is pasted over its call, the stray takes
+// it, and the other is left with no move.
 fn add_strays(edit moves: Map<Line, Line>, take strays: Map<Line, Line>) {
   claim every from, to in moves { (old moves).get(from) == to or (old strays).get(from) == to }
   claim every from, to in old moves {
@@ -83,59 +144,11 @@ fn lines_in(part: Text?, lines: [Line]) -> List<Line> {
   lines.filter(line => line.function == part)
 }
 
-// The moves among the lines of one part. Each round pairs up some that the earlier ones left.
-fn moved_within(before: [Line], after: [Line]) -> Map<Line, Line> {
-  claim are_between(result, before, after)
-  claim if are_in_order(before) { keeps_ends(result, before, after) }
-
-  var moves = unchanged_ends(before, after)
-  spec ends = moves
-
-  // Blank lines and comments come and go with the functions that they stand between, which mustn't
-  // count as changing the main program.
-  (old_code, new_code) = unpaired(before.filter(has_code), after.filter(has_code), moves)
-  add_moves(edit moves, unchanged_ends(old_code, new_code))
-
-  (old_rest, new_rest) = unpaired(before, after, moves)
-  add_moves(edit moves, guessed_moves(old_rest, new_rest))
-  prove every from, to in ends { moves.get(from) == to }
-  moves
-}
-
 fn has_code(line: Line) -> Bool { not line.text.is_empty() and not line.text.starts_with("#") }
 
 fn unpaired(before: [Line], after: [Line], moves: Map<Line, Line>) -> (List<Line>, List<Line>) {
   taken = Set.of(moves.values())
   (before.filter(line => not moves.has(line)), after.filter(line => not taken.has(line)))
-}
-
-// Pairs up the lines above the first change, and then those below the last.
-fn unchanged_ends(before: [Line], after: [Line]) -> Map<Line, Line> {
-  claim are_between(result, before, after)
-  claim if are_in_order(before) { keeps_ends(result, before, after) }
-
-  var moves = Map<Line, Line>(), top = 0, old_end = before.size, new_end = after.size
-  while top < min(old_end, new_end) and before[top].text == after[top].text {
-    invariant is_above_changes(before, after, top - 1)
-
-    moves[before[top]] = after[top]
-    top += 1
-  }
-
-  while top < min(old_end, new_end) and before[old_end - 1].text == after[new_end - 1].text {
-    invariant if are_in_order(before) {
-      (every index in 0..top { moves.get(before[index]) == after[index] })
-        and every index in old_end..before.size {
-          moves.get(before[index]) == after[index - old_end + new_end]
-        }
-    }
-
-    old_end -= 1
-    new_end -= 1
-    moves[before[old_end]] = after[new_end]
-  }
-
-  moves
 }
 
 spec fn part_keeps_ends(
@@ -167,37 +180,5 @@ proof fn still_keeps_ends(
 
   claim if not after.any(line => line.function == part) {
     part_keeps_ends(later, part, before, after)
-  }
-}
-
-spec fn are_in_order(lines: [Line]) -> Bool {
-  every later in 0..lines.size {
-    every earlier in 0..later { lines[earlier].number < lines[later].number }
-  }
-}
-
-// Whether each line above the first change, and each below the last, goes to the one that's as far
-// from that end.
-spec fn keeps_ends(moves: Map<Line, Line>, before: [Line], after: [Line]) -> Bool {
-  shorter = min(before.size, after.size)
-  (every index in 0..shorter {
-    if is_above_changes(before, after, index) { moves.get(before[index]) == after[index] }
-  })
-    and every back in 1..=shorter {
-      if is_below_changes(before, after, back)
-          and not is_above_changes(before, after, shorter - back) {
-        moves.get(before[before.size - back]) == after[after.size - back]
-      }
-    }
-}
-
-spec fn is_above_changes(before: [Line], after: [Line], index: Int) -> Bool {
-  every other in 0..=index { before[other].text == after[other].text }
-}
-
-// `back` is 1 for the last line.
-spec fn is_below_changes(before: [Line], after: [Line], back: Int) -> Bool {
-  every other in 1..=back {
-    before[before.size - other].text == after[after.size - other].text
   }
 }
