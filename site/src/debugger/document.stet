@@ -7,15 +7,15 @@ import ./lines { Line, lines_of }
 
 // A breakpoint that an edit removed, or may have put on other code. `was` and its line's `text` are
 // from before the edit.
-pub data Upset { was: Breakpoint, text: Text, new_line: Int? }
-pub Upset is Json
+pub data DisturbedBreakpoint { was: Breakpoint, text: Text, new_line: Int? }
+pub DisturbedBreakpoint is Json
 
 // `draft` is an edit that hasn't been run yet, and `notice` is about the last one that was.
 pub data Document {
   source: Text,
   draft: Text? = none,
   breakpoints: List<Breakpoint> = [],
-  notice: List<Upset> = [],
+  notice: List<DisturbedBreakpoint> = [],
 }
 
 pub Document is Json
@@ -39,7 +39,9 @@ pub fn Document.set_box(edit self, line: Int, kind: BoxKind, text: Str) {
   }
 }
 
-// Each breakpoint moves with its line, and goes if that's deleted or can no longer run.
+// Makes an edit the program's text, and drops the draft. Each breakpoint moves with its line, and
+// goes if that's deleted or can no longer run. A new notice replaces the old, and names those that
+// went, and those whose line now has both another number and another text.
 pub fn Document.rewrite(edit self, source: Str) {
   // The breakpoints are just those whose lines became lines that can run, each with both its boxes.
   spec old_lines = lines_of(old @source)
@@ -55,11 +57,12 @@ pub fn Document.rewrite(edit self, source: Str) {
   }
 
   // As many are said to be removed as have gone, so one can't pass for another that's like it.
-  claim @notice.count(upset => upset.new_line is none) == old @breakpoints.size - @breakpoints.size
+  claim @notice.count(disturbed => disturbed.new_line is none)
+    == old @breakpoints.size - @breakpoints.size
 
   before = lines_of(@source)
   moves = moved_lines(before, lines_of(source))
-  var kept = List<Breakpoint>(), notice = List<Upset>()
+  var kept = List<Breakpoint>(), notice = List<DisturbedBreakpoint>()
   for index, was in @breakpoints {
     invariant every now: Breakpoint {
       kept.has(now) == any done in @breakpoints[..index] { becomes(done, now, before, moves) }
@@ -73,10 +76,10 @@ pub fn Document.rewrite(edit self, source: Str) {
     if line is some(from) and moves.get(from) is some(to) and to.can_run {
       kept.push(Breakpoint { ..was, line: to.number })
       if to.number != from.number and to.text != from.text {
-        notice.push(Upset { was, text: from.text, new_line: to.number })
+        notice.push(DisturbedBreakpoint { was, text: from.text, new_line: to.number })
       }
     } else {
-      notice.push(Upset { was, text: line?.text else "", new_line: none })
+      notice.push(DisturbedBreakpoint { was, text: line?.text else "", new_line: none })
     }
   }
 
@@ -95,9 +98,9 @@ spec fn is_accounted_for(
   before: Str,
   after: Str,
   kept: [Breakpoint],
-  notice: [Upset],
+  notice: [DisturbedBreakpoint],
 ) -> Bool {
-  notice.any(upset => upset.was == was) or any now in kept {
+  notice.any(disturbed => disturbed.was == was) or any now in kept {
     (now.condition, now.watch) == (was.condition, was.watch)
       and (now.line == was.line or text_at(after, now.line) == text_at(before, was.line))
   }

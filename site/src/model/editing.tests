@@ -2,7 +2,7 @@
 // rule. It knows which part each line is in because it wrote them, and not from the parser.
 import random { Rng }
 import ../debugger/breakpoints { Breakpoint }
-import ../debugger/document { Document, Upset }
+import ../debugger/document { DisturbedBreakpoint, Document }
 import ../language/parser { parse }
 
 // A function, or a stretch of the main program, whose name is empty.
@@ -165,13 +165,15 @@ test "the notice names just the breakpoints that went, or changed both number an
   seed: Int,
 ) {
   edited = random_edit(seed)
-  var expected = List<Upset>()
+  var expected = List<DisturbedBreakpoint>()
   for was in edited.had {
     row = edited.before[was.line - 1]
     new_line = edited.new_line(row)
     is_as_before =
       new_line is some(line) and (line == row.number or edited.after[line - 1].text == row.text)
-    if not is_as_before { expected.push(Upset { was, text: row.text, new_line }) }
+    if not is_as_before {
+      expected.push(DisturbedBreakpoint { was, text: row.text, new_line })
+    }
   }
 
   expect edited.document.notice == expected
