@@ -3,6 +3,8 @@ import ./habits { elif_advice, shorthand_advice }
 import ./line_reader { CallSite, LineReader, print_advice }
 import ./syntax { Builtin, Command, Function, PrintItem, Program, Statement, SyntaxError }
 
+const misplaced_else = "This “else” doesn't belong to an “if”."
+
 // `reader` is on the line that's being read, and `program` has what's been read so far.
 type Parser {
   lines: List<Text>,
@@ -102,7 +104,7 @@ fn Parser.parameters(edit self) -> List<Text> {
 // Reads the statements under this line, and their `end`.
 fn Parser.block(edit self, inside: Surroundings) -> List<Statement> fails SyntaxError | TooDeep {
   (body, has_else) = @block_or_half(inside)
-  if has_else { fail @reader.error("This “else” doesn't belong to an “if”.") }
+  if has_else { fail @reader.error(misplaced_else) }
   body
 }
 
@@ -125,6 +127,7 @@ fn Parser.statement(edit self, inside: Surroundings) -> Statement fails SyntaxEr
 
   line = @reader.line
   if shorthand_advice(@lines[line - 1]) is some(advice) { fail @reader.error(advice) }
+  refuse_misplaced_keyword(@reader)
   @program.runnable_lines.add(line)
   command = if @reader.eat("if") {
     @branch(inside)
@@ -132,8 +135,10 @@ fn Parser.statement(edit self, inside: Surroundings) -> Statement fails SyntaxEr
     Command.repeat(@reader.expression(), @block(Surroundings { ..inside, is_in_loop: true }))
   } else if @reader.eat("for") {
     @for_loop(Surroundings { ..inside, is_in_loop: true })
+  } else if @reader.eat("print") {
+    Command.print(read_print_items(edit @reader))
   } else {
-    read_jump(edit @reader, inside) else read_simple_command(edit @reader)
+    read_jump(edit @reader, inside) else read_assignment_or_call(edit @reader)
   }
 
   Statement { line, command }
@@ -155,6 +160,15 @@ fn Parser.for_loop(edit self, inside: Surroundings) -> Command fails SyntaxError
   :count(name, first, @reader.expression(), @block(inside))
 }
 
+// Where one of these belongs, it's been read before any statement is looked for.
+fn refuse_misplaced_keyword(reader: LineReader) {
+  if reader.is_at("end") { fail reader.error("This “end” has no block to close.") }
+  if reader.is_at("else") { fail reader.error(misplaced_else) }
+  if reader.is_at("def") {
+    fail reader.error("A function can't go inside a block. Is an “end” missing above?")
+  }
+}
+
 fn read_jump(edit reader: LineReader, inside: Surroundings) -> Command? {
   if reader.eat("return") {
     if not inside.is_in_function { fail reader.error("“return” only works inside a function.") }
@@ -167,15 +181,7 @@ fn read_jump(edit reader: LineReader, inside: Surroundings) -> Command? {
   if is_break { :leave_loop } else { :next_round }
 }
 
-fn read_simple_command(edit reader: LineReader) -> Command {
-  if reader.is_at("end") { fail reader.error("This “end” has no block to close.") }
-  if reader.is_at("else") { fail reader.error("This “else” doesn't belong to an “if”.") }
-  if reader.is_at("def") {
-    fail reader.error("A function can't go inside a block. Is an “end” missing above?")
-  }
-
-  if reader.eat("print") { return :print(read_print_items(edit reader)) }
-
+fn read_assignment_or_call(edit reader: LineReader) -> Command {
   // It isn't a keyword, so it's only a mistake if the line makes no sense with it as a name.
   begins_with_elif = reader.is_at("elif")
   target = reader.expression()
