@@ -8,17 +8,15 @@ const max_tokens = 250
 // `not` binds more tightly than `and`, and less tightly than a comparison.
 const not_binding = 3
 
-pub const print_advice = "print gives no value, so it needs a line of its own."
-
 pub data CallSite { line: Int, name: Text, argument_count: Int }
 
-// `calls` has each call that's been read, to be checked once all the functions are known.
+// `calls` has each call that's been read, to be checked once all the functions are known. `at` is
+// how many of the `tokens` have been read.
 pub type LineReader {
   pub readonly line: Int,
   pub readonly calls: List<CallSite> = [],
-  tokens: List<Token>,
-  at: Int = 0,
-  is_in_program: Bool = true,
+  pub readonly tokens: List<Token>,
+  pub readonly at: Int = 0,
 }
 
 pub fn LineReader.new(text: Str, line: Int) -> LineReader {
@@ -36,11 +34,9 @@ pub fn LineReader.new(text: Str, line: Int) -> LineReader {
   reader
 }
 
-// Reads a text that's one expression and nothing else. It may be from a breakpoint's box, where a
-// line of its own would be no help to print.
+// Reads a text that's one expression and nothing else.
 pub fn read_expression(text: Str) -> Expression {
   var reader = LineReader(text, 0)
-  reader.is_in_program = false
   expression = reader.expression()
   reader.need_end()
   expression
@@ -109,10 +105,7 @@ pub fn LineReader.expression(edit self, least_binding: Int = 0) -> Expression fa
   left
 }
 
-// Whether the line goes on to use the value of what's just been read.
-pub fn LineReader.is_at_use_of_value(self) -> Bool { @next_operator() is not none or @is_at("[") }
-
-fn LineReader.next_operator(self) -> Operator? {
+pub fn LineReader.next_operator(self) -> Operator? {
   token = try @tokens.get(@at)
   Operator.all.first_where(operator => operator.symbol == token.text)
 }
@@ -145,7 +138,6 @@ fn LineReader.atom(edit self) -> Expression fails SyntaxError {
   if @eat_kind(:words) is not none { fail @error("Words in quotes can only go in print(…).") }
   name = @eat_kind(:name) else fail @expected("a value")
   if not @eat("(") { return :variable(name) }
-  if name == "print" and @is_in_program { fail @error(print_advice) }
   arguments = @expressions_until(")")
   @calls.push(CallSite { line: @line, name, argument_count: arguments.size })
   :call(name, arguments)

@@ -1,6 +1,6 @@
 // Reads a whole program, a line at a time.
-import ./habits { elif_advice, shorthand_advice }
-import ./line_reader { CallSite, LineReader, print_advice }
+import ./habits { advice_on_line, advice_on_unknown_function }
+import ./line_reader { CallSite, LineReader }
 import ./syntax { Builtin, Command, Function, PrintItem, Program, Statement, SyntaxError }
 
 const misplaced_else = "This “else” doesn't belong to an “if”."
@@ -18,7 +18,13 @@ type Surroundings { is_in_function: Bool = false, is_in_loop: Bool = false }
 
 pub fn parse(source: Str) -> Program fails SyntaxError {
   var parser = Parser { lines: source.lines().map(line => Text(line)), reader: LineReader("", 0) }
-  parser.top_level() catch TooDeep(_) { fail parser.reader.error("This is nested too deeply.") }
+  parser.top_level() catch failure {
+    fail match failure {
+      TooDeep(_) => parser.reader.error("This is nested too deeply.")
+      SyntaxError(error) => parser.advice() else error
+    }
+  }
+
   for call in parser.calls { check_call(call, parser.program) }
   parser.program
 }
@@ -31,7 +37,11 @@ pub fn first_error(source: Str) -> SyntaxError? {
 fn check_call(call: CallSite, program: Program) {
   wanted = Builtin.named(call.name)?.parameter_count
     else program.functions.get(call.name)?.parameters.size
-    else fail SyntaxError { line: call.line, message: no_such_function(call.name) }
+    else fail SyntaxError {
+      line: call.line,
+      message: advice_on_unknown_function(call.name) else "There's no function called {call.name}.",
+    }
+
   if call.argument_count != wanted {
     message =
       "{call.name} takes {wanted.with_noun("value", "values")}, but is given {call.argument_count}."
@@ -39,13 +49,15 @@ fn check_call(call: CallSite, program: Program) {
   }
 }
 
-// `elif (x > 1)` reads as a call.
-fn no_such_function(name: Str) -> Text {
-  if name == "elif" { elif_advice } else { "There's no function called {name}." }
+// The advice on this line, if it shows a habit. That takes the place of any other error in it.
+fn Parser.advice(self) -> SyntaxError? {
+  text = try @lines.get(@reader.line - 1)
+  @reader.error(try advice_on_line(text, @reader))
 }
 
 // Finishes this line, and moves to the next that has code. Returns false if there's none.
 fn Parser.next_line(edit self) -> Bool {
+  if @advice() is some(advice) { fail advice }
   @reader.need_end()
   @calls.extend(@reader.calls)
   while @lines.get(@reader.line) is some(text) {
@@ -126,7 +138,6 @@ fn Parser.statement(edit self, inside: Surroundings) -> Statement fails SyntaxEr
   max_depth 100
 
   line = @reader.line
-  if shorthand_advice(@lines[line - 1]) is some(advice) { fail @reader.error(advice) }
   refuse_misplaced_keyword(@reader)
   @program.runnable_lines.add(line)
   command = if @reader.eat("if") {
@@ -182,8 +193,6 @@ fn read_jump(edit reader: LineReader, inside: Surroundings) -> Command? {
 }
 
 fn read_assignment_or_call(edit reader: LineReader) -> Command {
-  // It isn't a keyword, so it's only a mistake if the line makes no sense with it as a name.
-  begins_with_elif = reader.is_at("elif")
   target = reader.expression()
   is_assignment = reader.eat("=")
   match target {
@@ -191,7 +200,6 @@ fn read_assignment_or_call(edit reader: LineReader) -> Command {
     :slot(list, index) if is_assignment => :store(list, index, reader.expression())
     _ if is_assignment => fail reader.error("Only a variable or a slot can go before “=”.")
     :call(name, arguments) => :perform(name, arguments)
-    _ if begins_with_elif => fail reader.error(elif_advice)
     else => fail reader.error("This value isn't used. Store it with “=”, or print it.")
   }
 }
@@ -206,6 +214,5 @@ fn read_print_items(edit reader: LineReader) -> List<PrintItem> {
     })
   }
 
-  if reader.is_at_use_of_value() { fail reader.error(print_advice) }
   items
 }

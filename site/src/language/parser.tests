@@ -1,7 +1,4 @@
-import ../helpers/runs { complaint, with_newlines }
-import ../model/programs { random_program }
-import ./syntax { Operator }
-import ./tokens { tokenize }
+import ../helpers/runs { complaint }
 
 test "an else-if is a branch inside a branch, with its own line" {
   inner = Statement {
@@ -46,29 +43,4 @@ test "any jumble of words is read or refused, without a panic" (picks: List<u8>)
     ' '
   ).list()
   expect not complaint(picks.map(pick => words[Int(pick) % words.size]).join(" ")).is_empty()
-}
-
-const prints: List<Text> = ["print()", "print(1)", "print(n, [2])", `print("hi")`, `print("is", n)`]
-const no_value = "print gives no value, so it needs a line of its own."
-
-test "print is refused in the same words in place of any number" (seed: Int, pick: u16, form: u8) {
-  var lines = with_newlines(random_program(seed)).lines().map(line => tokenize(line))
-  var places = List<(Int, Int)>()
-  for row, tokens in lines {
-    for column, token in tokens {
-      if token.kind == :number { places.push((row, column)) }
-    }
-  }
-
-  (row, column) = places[Int(pick) % places.size]
-  lines[row][column].text = prints[Int(form) % prints.size]
-  source = lines.map(tokens => tokens.map(token => token.text).join("")).join("\n")
-  expect complaint(source) == "{row + 1}: {no_value}"
-}
-
-test "so is a line that begins with print and goes on to use its value" {
-  call = prints[each(0..prints.size)]
-  for rest in Operator.all.map(operator => " {operator.symbol} 1") + ["[0]", "[0] = 1"] {
-    expect complaint(call + rest) == "1: {no_value}"
-  }
 }
