@@ -71,7 +71,7 @@ fn with_inner_lists(memory: Memory, outer: Set<Int>) -> Set<Int> {
   while next < lists.size {
     list = lists.key_at(next)
     for index in 0..memory.size(list) {
-      origin = memory.origin(:slot(list, index)) else panic("each slot of a list has been written")
+      origin = memory.slot_origin(list, index)
       if memory.ledger.writes[origin].value is :list(inner) { lists.add(inner) }
     }
 

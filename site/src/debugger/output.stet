@@ -35,10 +35,7 @@ fn add_value(edit found: List<Piece>, memory: Memory, write: Int, enclosing: [In
   :list(list) = value else return found.push(:value(write, value.text()))
 
   // An empty list has no items to follow, so it leads to whatever left it empty.
-  if memory.size(list) == 0 {
-    length = memory.origin(:length(list)) else panic("a list is given its length when it's made")
-    return found.push(:value(length, "[]"))
-  }
+  if memory.size(list) == 0 { return found.push(:value(memory.length_origin(list), "[]")) }
 
   found.push(:words("["))
   for index in 0..memory.size(list) {
@@ -48,8 +45,7 @@ fn add_value(edit found: List<Piece>, memory: Memory, write: Int, enclosing: [In
       break
     }
 
-    origin = memory.origin(:slot(list, index)) else panic("each slot of a list has been written")
-    add_value(edit found, memory, origin, enclosing + [list])
+    add_value(edit found, memory, memory.slot_origin(list, index), enclosing + [list])
   }
 
   found.push(:words("]"))

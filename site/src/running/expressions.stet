@@ -102,7 +102,7 @@ fn call_function(edit machine: Machine, function: Function, arguments: [Traced])
   }
 
   machine.resume_caller()
-  machine.memory().fetch(:returned(callee), title, [])
+  machine.memory().fetch(:returned(callee), title)
 }
 
 fn argument_text(argument: Traced) -> Text {

@@ -29,9 +29,9 @@ fn allocate(edit machine: Machine, items: [Traced], length: Traced, name: Str) -
 }
 
 pub fn store(edit machine: Machine, list: Traced, index: Traced, take item: Traced) {
-  place = machine.memory().place(list, index)
-  item.working.pickers.extend(place.pickers)
-  machine.write(place.cell, place.label, item)
+  chosen = machine.memory().choose_slot(list, index)
+  item.working.pickers.extend(chosen.pickers)
+  machine.write(:slot(chosen.list, chosen.index), chosen.label, item)
 }
 
 pub fn call_builtin(

@@ -8,34 +8,43 @@ pub data Memory { ledger: read Ledger, moment: Int }
 
 pub fn Memory.origin(self, cell: Cell) -> Int? { @ledger.origin(cell, @moment) }
 
-pub fn Memory.fetch(self, cell: Cell, label: Str, take pickers: List<Reading>) -> Traced? {
-  write = try @origin(cell)
+pub fn Memory.length_origin(self, list: Int) -> Int {
+  @origin(:length(list)) else panic("a list is given its length when it's made")
+}
+
+pub fn Memory.slot_origin(self, list: Int, index: Int) -> Int {
+  @origin(:slot(list, index)) else panic("each slot of a list has been written")
+}
+
+fn Memory.reading_of(self, write: Int, label: Str, take pickers: List<Reading>) -> Traced {
   working = Working { terms: [:reading(Reading { write, label })], pickers }
   Traced { value: @ledger.writes[write].value, working }
 }
 
+pub fn Memory.fetch(self, cell: Cell, label: Str) -> Traced? {
+  @reading_of(try @origin(cell), label, [])
+}
+
 pub fn Memory.variable(self, call: Int, name: Str) -> Traced {
-  if @fetch(:variable(call, name), name, []) is some(found) { return found }
+  if @fetch(:variable(call, name), name) is some(found) { return found }
   is_in_main = @origin(:variable(0, name)) is not none
   hint = if is_in_main { " A function only sees its own variables, so pass it in." } else { "" }
   fail Problem { message: "{name} has no value here.{hint}" }
 }
 
 pub fn Memory.size(self, list: Int) -> Int {
-  write = @origin(:length(list)) else panic("a list is given its length when it's made")
-  :number(size) = @ledger.writes[write].value else panic("a length is a number")
+  :number(size) = @ledger.writes[@length_origin(list)].value else panic("a length is a number")
   size
 }
 
 pub fn Memory.length(self, list: Traced) -> Traced {
-  @fetch(:length(list.list()), "len({list.working.text()})", list.working.readings())
-    else panic("a list is given its length when it's made")
+  @reading_of(@length_origin(list.list()), "len({list.working.text()})", list.working.readings())
 }
 
 // A slot that exists, with the readings that chose it.
-pub data Place { cell: Cell, label: Text, pickers: List<Reading> }
+pub data ChosenSlot { list: Int, index: Int, label: Text, pickers: List<Reading> }
 
-pub fn Memory.place(self, list: Traced, index: Traced) -> Place {
+pub fn Memory.choose_slot(self, list: Traced, index: Traced) -> ChosenSlot {
   (name, size, position) = (list.working.text(), @size(list.list()), index.number())
   if not 0 <= position < size {
     extent = if size == 0 { "It's empty." } else { "Its slots go from 0 to {size - 1}." }
@@ -44,10 +53,10 @@ pub fn Memory.place(self, list: Traced, index: Traced) -> Place {
   }
 
   pickers = list.working.readings() + index.working.readings()
-  Place { cell: :slot(list.list(), position), label: "{name}[{position}]", pickers }
+  ChosenSlot { list: list.list(), index: position, label: "{name}[{position}]", pickers }
 }
 
 pub fn Memory.slot(self, list: Traced, index: Traced) -> Traced {
-  place = @place(list, index)
-  @fetch(place.cell, place.label, place.pickers) else panic("each slot of a list has been written")
+  chosen = @choose_slot(list, index)
+  @reading_of(@slot_origin(chosen.list, chosen.index), chosen.label, chosen.pickers)
 }
