@@ -1,7 +1,8 @@
 // Which lists to draw: those that a variable reaches, and those that the step shows by number.
 import ../history/recording { Recording }
 import ../running/memory { Memory }
-import ./inspection { Frame, KnownList, lists_in_reach, memory_at }
+import ./inspection { Frame, memory_at }
+import ./reach { KnownList, lists_in_reach, reach_from }
 
 // `has_more` says whether the limit left any out.
 pub data DrawnLists { lists: List<KnownList>, has_more: Bool }
@@ -24,7 +25,7 @@ pub fn lists_to_draw(
 
   memory = memory_at(recording, position)
   named = Set.of(shown.filter_map(write => existing_list(memory, write)))
-  within = with_inner_lists(memory, named)
+  within = reach_from(memory, named).lists
   wanted = named.union(Set.of(within.keys()[..min(named.size + limit, within.size)]))
   prove every write in shown {
     if existing_list(memory, write) is some(list) { wanted.has(list) }
@@ -63,20 +64,4 @@ fn existing_list(memory: Memory, write: Int) -> Int? {
 
   :list(list) = memory.ledger.writes[write].value else return none
   if memory.origin(:length(list)) is none { none } else { list }
-}
-
-// The outer lists come first.
-fn with_inner_lists(memory: Memory, outer: Set<Int>) -> Set<Int> {
-  var lists = copy outer, next = 0
-  while next < lists.size {
-    list = lists.key_at(next)
-    for index in 0..memory.size(list) {
-      origin = memory.slot_origin(list, index)
-      if memory.ledger.writes[origin].value is :list(inner) { lists.add(inner) }
-    }
-
-    next += 1
-  }
-
-  lists
 }

@@ -6,8 +6,6 @@ import ../language/syntax { Program }
 import ../running/meaning { held_by }
 import ../running/memory { Memory }
 
-const max_names = 5
-
 // A variable or a slot. `origin` is none if it's about to get its first value, and `upcoming` is
 // the write that the current step makes to it.
 pub data Holder { key name: Text, origin: Int?, upcoming: Int? }
@@ -18,9 +16,6 @@ pub data Frame { key call: Int, function: Text?, title: Text, line: Int, variabl
 pub fn Frame.origin_of(self, name: Str) -> Int? {
   @variables.first_where(variable => variable.name == name)?.origin
 }
-
-// `names` are the first few ways in which the stack refers to the list.
-pub data KnownList { key list: Int, names: List<Text> }
 
 pub fn memory_at(recording: Recording, position: Int) -> Memory {
   Memory { ledger: recording.ledger, moment: recording.steps[position].moment }
@@ -144,32 +139,6 @@ fn variables(recording: Recording, position: Int, call: Int) -> List<Holder> {
   recording.calls[call].names
     .map(name => holder(recording, position, :variable(call, name), name))
     .filter(variable => variable.origin is not none or variable.upcoming is not none)
-}
-
-// The lists that the frames can reach, directly or through other lists. The running call's come
-// first.
-pub fn lists_in_reach(recording: Recording, position: Int, frames: [Frame]) -> List<KnownList> {
-  memory = memory_at(recording, position)
-  var waiting = Deque<(Text, Int?)>(), names = Map<Int, List<Text>>()
-  for frame in frames {
-    for variable in frame.variables { waiting.push_back((variable.name, variable.origin)) }
-  }
-
-  while waiting.pop_front() is some((name, origin)) {
-    :list(list) = recording.ledger.writes[origin else continue].value else continue
-    if not names.has(list) {
-      // A list that's deep inside others goes by its number, so that names stay short.
-      prefix = if name.has('[') { "list {list + 1}" } else { name }
-      for index in 0..memory.size(list) {
-        waiting.push_back(("{prefix}[{index}]", memory.origin(:slot(list, index))))
-      }
-    }
-
-    edit known = names.get_or_insert(list, [])
-    if known.size < max_names and not known.has(name) { known.push(name) }
-  }
-
-  names.map((list, known) => KnownList { list, names: known })
 }
 
 // The first `limit` slots of a list.

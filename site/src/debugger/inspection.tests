@@ -35,13 +35,6 @@ test "a popped value doesn't show in the slot that's about to be pushed" {
   expect first_list(recording, 3) == "0=1 1=>3"
 }
 
-test "a list is found once under all its names, even if it holds itself" {
-  recording = recorded("a = [[1]]; b = a; push(a, a); c = [2]; c = 0")
-  end = recording.last_position()
-  expect lists_in_reach(recording, end, stack(recording, end))
-    == [KnownList { list: 1, names: ["a", "b", "a[1]"] }, KnownList { list: 0, names: ["a[0]"] }]
-}
-
 test "a name belongs to the innermost call of its line's function, if that has one" {
   source = "x = 1; def f(n); if n > 1; f(n - 1); end; end; f(2); def g(n); end"
   (program, frames) = (parsed(source), stack(recorded(source), 5))

@@ -2,8 +2,9 @@
 import ../cases/cases
 import ../debugger/drawn_lists { lists_to_draw }
 import ../debugger/explanation { explain }
-import ../debugger/inspection { Holder, KnownList, lists_in_reach, memory_at, slots, stack }
+import ../debugger/inspection { Holder, memory_at, slots, stack }
 import ../debugger/narration { narrate }
+import ../debugger/reach { KnownList, lists_in_reach }
 import ../helpers/runs { recorded }
 import ../history/recording { Recording }
 import ../running/statements { recorded_within }

@@ -1,6 +1,7 @@
 // The lists, which are drawn apart from the stack because several variables can share one.
 import ../debugger/drawn_lists { lists_to_draw }
-import ../debugger/inspection { KnownList }
+import ../debugger/inspection
+import ../debugger/reach { KnownList }
 import ../state/session
 import ../state/workspace
 import ./chips { Chip, HolderView, ValueText }
