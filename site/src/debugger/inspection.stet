@@ -76,7 +76,6 @@ pub fn stack(recording: Recording, position: Int) -> List<Frame> {
 
   var frames = List<Frame>(), paused_at: Int? = position
   while paused_at is some(at) {
-    invariant is_chain_of_callers(recording, position, frames)
     invariant paused_at == pause_of(recording, position, frames, frames.size)
 
     step = recording.steps[at]

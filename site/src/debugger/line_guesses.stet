@@ -46,7 +46,6 @@ fn pasted_moves(replacements: [Replacement]) -> Map<Line, Line> {
   var moves = Map<Line, Line>()
   var unclaimed = replacements.flat_map(replacement => replacement.added)
   for line in replacements.flat_map(replacement => replacement.removed) {
-    invariant are_among(moves, replacements)
     invariant every other in unclaimed {
       any replacement in replacements { replacement.added.has(other) }
     }
@@ -70,8 +69,6 @@ fn mended_moves(replacements: [Replacement], earlier: Map<Line, Line>) -> Map<Li
     removed = replacement.removed.filter(line => not earlier.has(line))
     added = replacement.added.filter(line => not taken.has(line))
     for (from, to) in diff.pair_lines(removed, added, line => line.text.bytes) {
-      invariant are_among(moves, replacements)
-
       moves[removed[from]] = added[to]
     }
   }

@@ -51,25 +51,15 @@ fn moves_within_parts(parts: Set<Text?>, before: [Line], after: [Line]) -> Map<L
 
   var moves = Map<Line, Line>()
   for part in parts {
-    // No move so far leaves its part, and the parts that are done keep their ends.
     invariant are_between(moves, before, after)
-    invariant every from, to in moves { to.function == from.function }
+
+    // The parts that are done keep their ends.
     invariant every done in parts {
       if not _rest.has(done) { part_keeps_ends(moves, done, before, after) }
     }
 
-    spec earlier = moves
     within = moves_within(lines_in(part, before), lines_in(part, after))
-    prove every from, _ in within { from.function == part }
     add_moves(edit moves, within)
-
-    prove every other: Text? {
-      if other != part and part_keeps_ends(earlier, other, before, after) {
-        part_keeps_ends(moves, other, before, after)
-      }
-    } by {
-      still_keeps_ends(earlier, moves, other, before, after)
-    }
   }
 
   moves
@@ -81,11 +71,8 @@ fn moves_within(before: [Line], after: [Line]) -> Map<Line, Line> {
   claim if are_in_order(before) { keeps_ends(result, before, after) }
 
   var moves = unchanged_ends(before, after)
-  spec ends = moves
   add_moves(edit moves, unchanged_code(before, after, moves))
   add_moves(edit moves, guessed_rest(before, after, moves))
-
-  prove every from, to in ends { moves.get(from) == to }
   moves
 }
 

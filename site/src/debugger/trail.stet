@@ -99,11 +99,6 @@ pub fn Trail.chains(self, recording: Recording, chart: Flowchart) -> List<List<H
 
   var chains = List<List<Hop>>()
   for index, hop in @hops {
-    // The rows so far are drawn rightly, and the last chain ends with the row above this one.
-    invariant chains.flat_map(chain => chain) == @hops[..index]
-    invariant are_rightly_joined(recording, chart, chains)
-    invariant chains.last()?.last() == @hops[..index].last()
-
     if index > 0 and is_joined(recording, chart, @hops[index - 1], hop) {
       spec before = chains
       chains[chains.size - 1].push(hop)

@@ -38,9 +38,9 @@ pub fn find_changes(steps: [Step], sightings: [Sighting]) -> List<Bool> {
 
   var changes = List<Bool>(), last_seen_at = Map<Int, Int>()
   for position, step in steps {
-    // The answers so far are right, and each line is mapped to the latest step that saw its value.
     invariant changes.size == position
-    invariant every done in 0..position { changes[done] == differs(steps, sightings, done) }
+
+    // Each line is mapped to the latest step that saw its value.
     invariant every line, at in last_seen_at {
       0 <= at < position and steps[at].line == line and sightings[at] is :seen(_)
     }

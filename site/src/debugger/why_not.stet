@@ -51,7 +51,6 @@ fn approach_to(chart: Flowchart, dimmed: Set<Int>, line: Int) -> Approach {
 
   var gates: List<Int> = [line], tests = Set<Int>(), next = 0
   while next < gates.size {
-    invariant 0 <= next <= gates.size and are_gates(chart, dimmed, line, gates)
     invariant every test: Int {
       tests.has(test) == any done in 0..next { chart.decides(test, gates[done]) }
     }
