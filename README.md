@@ -50,8 +50,8 @@ It prints `Average: 2`, but the average is 6. Follow the wrong value back to its
 
 1. Click the **2** in Output. You arrive on line 6, just before "average becomes 2". The values that
    fed it are teal: `total` is 6, and `len(marks)` is 3. The total should have been 18.
-2. Click that **total**. You arrive on line 4, just before "total becomes 6". Only `mark` fed it, so
-   the earlier marks were never added in. That's the mistake.
+2. Click **total** under "Where it came from". You arrive on line 4, just before "total becomes 6".
+   Only `mark` fed it, so the earlier marks were never added in. That's the mistake.
 
 Now watch it happen with a breakpoint.
 
@@ -92,8 +92,8 @@ that are only tested:
 - **The page uses the proved code rightly.** That covers each button and click, all that's drawn,
   saving and sharing.
 
-No proof rules out a panic, so indexes are checked as the page runs. Of the rules below, just those
-that are said to be proved are. The files that are named are in site/src.
+No proof rules out a panic, so indexes are checked as the page runs. A rule below is proved only
+where its section says so. The files that are named are in site/src.
 
 ### Running a program
 

@@ -7,7 +7,8 @@ import ./syntax { Expression, Operator }
 const elif_advice = "Pebble has no “elif”. Write “else if” instead."
 const print_advice = "print gives no value, so it needs a line of its own."
 
-// `reader` is wherever the parser stopped on the line, so an earlier mistake is still told first.
+// `reader` is wherever the parser stopped on the line. A print counts only if the parser got that
+// far, so that a mistake before it is told first.
 pub fn advice_on_line(text: Str, reader: LineReader) -> Text? {
   if shorthand_advice(text) is some(advice) { return advice }
   if has_print_inside(reader) or goes_on_from_print(reader) { return print_advice }
